@@ -1,0 +1,67 @@
+// Random 127-bit primes, and random numbers below them.
+import u128
+import ./field { Field, Modulus, Natural, Residue, modulus_floor }
+
+// A composite number passes a round with a chance of at most 1/4, and fewer than 2^6 composites are
+// drawn for each prime. So `random_prime` returns a composite with a chance below 2^-126, which the
+// bound on the chance of error allows for.
+const miller_rabin_rounds = 66
+
+const small_primes_product: u64 = 3 * 5 * 7 * 11 * 13 * 17 * 19 * 23 * 29 * 31 * 37 * 41 * 43 * 47
+
+// These come from the system and not from a seed, which couldn't support a bound such as 2^-128.
+fn random_127_bits() -> Natural {
+  high = i128(Random.below(1 << 43))
+  middle = i128(Random.below(1 << 42))
+  (high << 84) | (middle << 42) | i128(Random.below(1 << 42))
+}
+
+// Every number below the modulus is equally likely.
+pub fn random_below(modulus: Modulus) -> Natural {
+  claim result < modulus
+
+  loop {
+    number = random_127_bits()
+    if number < modulus { return number }
+  }
+}
+
+// Every 127-bit prime is equally likely, so no formula can be written to suit the primes.
+pub fn random_prime() -> Modulus {
+  loop {
+    candidate = random_127_bits() | modulus_floor | 1
+    if is_probable_prime(candidate) { return candidate }
+  }
+}
+
+pub fn is_probable_prime(candidate: Modulus) -> Bool {
+  if small_primes_product.gcd(u64(candidate % small_primes_product)) != 1 { return false }
+
+  field = Field(candidate)
+  for _ in 0..miller_rabin_rounds {
+    if shows_composite(field, field.residue(random_base(candidate))) { return false }
+  }
+
+  true
+}
+
+fn random_base(modulus: Modulus) -> Natural {
+  loop {
+    base = random_below(modulus)
+    if base != 0 { return base }
+  }
+}
+
+// One round of the Miller-Rabin test.
+fn shows_composite(field: Field, base: Residue) -> Bool {
+  twos = u128.wrap(field.modulus - 1).trailing_zeros()
+  var power = field.power(base, (field.modulus - 1) >> twos)
+  if power == field.one { return false }
+
+  for _ in 0..twos {
+    if power == field.negate(field.one) { return false }
+    power = field.multiply(power, power)
+  }
+
+  true
+}
