@@ -1,0 +1,112 @@
+// Splits a formula's text into tokens. Line breaks are ordinary space, so a formula may fill pages.
+import scan
+import unicode
+
+pub type Token =
+  | number
+  | name
+  | label  // A name that's followed by =, which starts a definition.
+  | plus
+  | minus
+  | times
+  | slash
+  | caret
+  | open
+  | close
+  | semicolon
+  | end
+
+const spaces = ascii_set(" \t\r\n")
+const digits = ascii_set("0123456789")
+const name_bytes = ascii_set_where(c => c is 'a'..='z' | 'A'..='Z' | '0'..='9' | '_')
+const line_breaks = ascii_set("\r\n")
+
+pub type Lexer {
+  source: Str,
+  pub readonly token: Token = :end,
+  pub readonly start: Size = 0,
+  end: Size = 0,
+  next_start: Size = 0,
+}
+
+pub fn Lexer.new(source: Str) -> Lexer {
+  var lexer = Lexer { source }
+  lexer.next_start = lexer.skip_space(0)
+  lexer.advance()
+  lexer
+}
+
+// The current token's text. A label's is just its name.
+pub fn Lexer.text(self) -> Str { @source[@start..@end] }
+
+pub fn Lexer.error(self, message: Str) -> scan.ParseError { @error_at(@start, message) }
+
+pub fn Lexer.error_at(self, offset: Size, message: Str) -> scan.ParseError {
+  scan.new(@source).error_at(offset, message)
+}
+
+pub fn Lexer.advance(edit self) {
+  @start = @next_start
+  (@token, @end) = @read_token()
+  @next_start = @skip_space(@end)
+  if @token is :name and @source.get(@next_start) == '=' {
+    @token = :label
+    @next_start = @skip_space(@next_start + 1)
+  }
+}
+
+// Returns the token at `start`, and where it ends.
+fn Lexer.read_token(self) -> (Token, Size) {
+  byte = @source.get(@start) else return (:end, @start)
+  next = @start + 1
+  match byte {
+    '+' => (:plus, next)
+    '-' => (:minus, next)
+    '*' if @source.get(next) == '*' => (:caret, next + 1)
+    '*' => (:times, next)
+    '/' => (:slash, next)
+    '^' => (:caret, next)
+    '(' => (:open, next)
+    ')' => (:close, next)
+    ';' => (:semicolon, next)
+    '=' => fail @error("only a name can come before =")
+    '0'..='9' => (:number, @number_end())
+    '.' if @has_digit_at(next) => (:number, @number_end())
+    else => (:name, @name_end())
+  }
+}
+
+fn Lexer.skip_space(self, from: Size) -> Size {
+  var at = @source.skip(from, spaces)
+  while @source.get(at) == '#' {
+    length = @source[at..].find_in(line_breaks) else return @source.size
+    at = @source.skip(at + length, spaces)
+  }
+
+  at
+}
+
+fn Lexer.has_digit_at(self, at: Size) -> Bool { @source.get(at) is some('0'..='9') }
+
+fn Lexer.number_end(self) -> Size {
+  var at = @source.skip(@start, digits)
+  if @source.get(at) == '.' { at = @source.skip(at + 1, digits) }
+  if @source.get(at) is not some('e' | 'E') { return at }
+
+  exponent = if @source.get(at + 1) is some('+' | '-') { at + 2 } else { at + 1 }
+  if @has_digit_at(exponent) { @source.skip(exponent, digits) } else { at }
+}
+
+fn Lexer.name_end(self) -> Size {
+  var at = @source.skip(@start, name_bytes)
+  while @source.decode_char(at) is some((char, size)) {
+    if size == 1 or not unicode.is_letter(char) {
+      if at > @start { break }
+      fail @error("unexpected character {char} (U+{Int(char).hex(4).upper_ascii()})")
+    }
+
+    at = @source.skip(at + size, name_bytes)
+  }
+
+  at
+}
