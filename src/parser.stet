@@ -1,0 +1,166 @@
+// Reads a formula by the shunting-yard method, which keeps waiting operators in a list.
+import ./formula { Formula, max_short_digits }
+import ./lexer { Lexer, Token }
+
+table Operator | precedence: Int {
+  group        | 0
+  add          | 1
+  subtract     | 1
+  multiply     | 2
+  divide       | 2
+  negate       | 3
+}
+
+table binary_operator(token: Token) -> Operator? {
+  :plus  => :add
+  :minus => :subtract
+  :times => :multiply
+  :slash => :divide
+  else   => none
+}
+
+type Waiting { operator: Operator, offset: Size }
+type Meaning = variable(u32) | part(u32)
+
+type Parser {
+  lexer: Lexer,
+  formula: Formula = Formula {},
+  names: Map<Text, Meaning> = Map(),
+  waiting: List<Waiting> = [],
+}
+
+// The text is a series of definitions. The last is the formula itself, and needs no name.
+pub fn parse(source: Str) -> Formula {
+  var parser = Parser { lexer: Lexer(source) }
+  loop {
+    start = parser.lexer.start
+    name = parser.read_label()
+    parser.read_expression()
+    if name is some(label) { parser.check_is_new(label, start) }
+    if parser.lexer.token is :semicolon { parser.lexer.advance() }
+    if parser.lexer.token is :end { return parser.formula }
+
+    part_name =
+      name else fail parser.lexer.error_at(start, "only the last expression can go without a name")
+    parser.define(part_name)
+  }
+}
+
+fn Parser.read_label(edit self) -> Text? {
+  if @lexer.token is not :label { return none }
+
+  name: Text = @lexer.text()
+  @lexer.advance()
+  name
+}
+
+fn Parser.check_is_new(self, name: Str, offset: Size) {
+  match @names.get(name) {
+    some(:part(_)) => fail @lexer.error_at(offset, "{name} is defined twice")
+    some(:variable(_)) => fail @lexer.error_at(offset, "{name} is used before it's defined")
+    none => {}
+  }
+}
+
+fn Parser.define(edit self, name: Str) {
+  @names[name] = :part(u32(@formula.parts.size))
+  @formula.parts.push(name)
+}
+
+fn Parser.read_expression(edit self) {
+  loop {
+    @read_prefixes()
+    @read_operand()
+    while @lexer.token is :close { @close_group() }
+
+    operator = binary_operator(@lexer.token) else break
+    @emit_waiting(operator.precedence)
+    @postpone(operator)
+    @lexer.advance()
+  }
+
+  if @lexer.token is :number | :name | :open {
+    fail @lexer.error("expected an operator (a product needs *, and there are no functions)")
+  }
+
+  @emit_waiting(Operator.add.precedence)
+  if @waiting.last() is some(group) { fail @lexer.error_at(group.offset, "this ( is never closed") }
+}
+
+fn Parser.read_prefixes(edit self) {
+  loop {
+    match @lexer.token {
+      :open => @postpone(:group)
+      :minus => @postpone(:negate)
+      :plus => {}
+      else => return
+    }
+
+    @lexer.advance()
+  }
+}
+
+fn Parser.read_operand(edit self) {
+  match @lexer.token {
+    :number => @read_number()
+    :name => @read_name()
+    else => fail @lexer.error("expected a number, a name or (")
+  }
+
+  @lexer.advance()
+}
+
+fn Parser.read_name(edit self) {
+  name = @lexer.text()
+  match @names.get_or_insert(name, :variable(u32(@formula.variables.size))) {
+    :part(index) => @formula.steps.push(:part(index))
+    :variable(index) => {
+      if index == @formula.variables.size { @formula.variables.push(name) }
+      @formula.steps.push(:variable(index))
+    }
+  }
+}
+
+fn Parser.read_number(edit self) {
+  text = @lexer.text()
+  if not text.bytes.all(byte => byte.is_digit()) { fail @lexer.error("expected a whole number") }
+  push_digits(edit @formula, text)
+}
+
+fn push_digits(edit formula: Formula, digits: Str) {
+  if digits.size <= max_short_digits {
+    formula.steps.push(:number(u32(digits.parse_digits(10) else panic("the lexer found digits"))))
+  } else {
+    formula.steps.push(:long_number(u32(formula.long_numbers.size)))
+    formula.long_numbers.push(digits)
+  }
+}
+
+fn Parser.close_group(edit self) {
+  @emit_waiting(Operator.add.precedence)
+  if @waiting.pop() is none { fail @lexer.error("this ) has no ( before it") }
+  @lexer.advance()
+}
+
+fn Parser.postpone(edit self, operator: Operator) {
+  @waiting.push(Waiting { operator, offset: @lexer.start })
+}
+
+// Emits the latest operators, for as long as they have at least this precedence.
+fn Parser.emit_waiting(edit self, precedence: Int) {
+  while @waiting.last() is some(waiting) and waiting.operator.precedence >= precedence {
+    @emit(waiting)
+    _ = @waiting.pop()
+  }
+}
+
+fn Parser.emit(edit self, waiting: Waiting) {
+  match waiting.operator {
+    :add => @formula.steps.push(:add)
+    :subtract => @formula.steps.extend([:negate, :add])
+    :multiply => @formula.steps.push(:multiply)
+    :divide => @formula.steps.extend([:reciprocal, :multiply])
+    :negate => @formula.steps.push(:negate)
+    :group => panic("a group's precedence is too low for it to be emitted")
+  }
+}

@@ -1,0 +1,56 @@
+fn problem(source: Str) -> Text {
+  _ = parse(source) catch e { return "{e.line}:{e.column}: {e.message}" }
+  "none"
+}
+
+test "a formula becomes steps" {
+  expect parse("u = x - 2\nf = u / 12345678901 + x") == Formula {
+    steps: [
+      :variable(0),
+      :number(2),
+      :negate,
+      :add,
+      :part(0),
+      :long_number(0),
+      :reciprocal,
+      :multiply,
+      :variable(0),
+      :add,
+    ],
+    variables: ["x"],
+    parts: ["u"],
+    long_numbers: ["12345678901"],
+  }
+}
+
+test "operators group as they do in algebra" {
+  expect parse("a + b * c") == parse("a + (b * c)")
+  expect parse("a - b - c") == parse("(a - b) - c")
+  expect parse("a / b * c") == parse("(a / b) * c")
+  expect parse("a / -b / +c") == parse("(a / (-b)) / c")
+  expect parse("-a + b") == parse("(-a) + b")
+}
+
+test "an expression runs on across lines" {
+  expect parse("u = a\n - b *\n c\nf = u;") == parse("u = a - b * c; u")
+}
+
+test "nesting has no limit" {
+  expect parse("(".repeat(200_000) + "x" + ")".repeat(200_000)) == parse("x")
+}
+
+test "a mistake is reported with its place" {
+  expect problem("") == "1:1: expected a number, a name or ("
+  expect problem("x +\n* y") == "2:1: expected a number, a name or ("
+  expect problem("x * (y + (1)") == "1:5: this ( is never closed"
+  expect problem("(x))") == "1:4: this ) has no ( before it"
+  expect problem("x; y") == "1:1: only the last expression can go without a name"
+  expect problem("u = 1; u = 2; u") == "1:8: u is defined twice"
+  expect problem("u = u + 1; u") == "1:1: u is used before it's defined"
+  expect problem(each("123x", "sin(x)"))
+    == "1:4: expected an operator (a product needs *, and there are no functions)"
+}
+
+test "the formula's own name is checked too, so one that comes first isn't taken for a part" {
+  expect problem("f = u * u\nu = x + 1") == "2:1: u is used before it's defined"
+}
