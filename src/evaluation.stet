@@ -1,0 +1,115 @@
+// Evaluates a formula at one point, modulo a prime.
+import ./field { Field, Modulus, Natural, Residue, zero }
+import ./formula { Formula, pop_operand }
+
+pub data Point { prime: Modulus, variables: Map<Text, Natural> }
+
+// Denominators are carried along, since an inverse costs as much as 200 products. A denominator is
+// never zero: whatever depends on a division by zero has no Value at all.
+pub type Value { numerator: Residue, denominator: Residue }
+
+// The values of a formula and its named parts at one point.
+pub data Values { whole: Value?, parts: List<Value?> }
+
+const chunk_digits = 18
+const chunk_base = 10.pow(chunk_digits)
+
+pub fn Value.equals(self, other: Value, field: Field) -> Bool {
+  field.multiply(@numerator, other.denominator) == field.multiply(other.numerator, @denominator)
+}
+
+pub fn Value.number(self, field: Field) -> Natural {
+  if @denominator == field.one { return field.number(@numerator) }
+  field.number(field.multiply(@numerator, field.inverse(@denominator)))
+}
+
+// The point needs a value for each of the formula's variables.
+pub fn evaluate(formula: Formula, point: Point) -> Values {
+  field = Field(point.prime)
+  variables = formula.variables.map(name => field.residue(point.variables[name]))
+  var stack = List<Value?>()
+  for step in formula.steps {
+    value: Value? = match step {
+      :number(number) => over_one(field, field.residue(number))
+      :long_number(index) => over_one(field, reduce_digits(field, formula.long_numbers[index]))
+      :variable(index) => over_one(field, variables[index])
+      :part(index) => stack[index]
+      :negate => negate(field, pop_operand(edit stack))
+      :reciprocal => reciprocal(pop_operand(edit stack))
+      :add => add(field, pop_operand(edit stack), pop_operand(edit stack))
+      :multiply => multiply(field, pop_operand(edit stack), pop_operand(edit stack))
+    }
+
+    stack.push(value)
+  }
+
+  whole = pop_operand(edit stack)
+  Values { whole, parts: stack }
+}
+
+fn over_one(field: Field, numerator: Residue) -> Value {
+  Value { numerator, denominator: field.one }
+}
+
+// Horner's rule takes linear time, where converting the digits to a big integer wouldn't.
+fn reduce_digits(field: Field, digits: [u8]) -> Residue {
+  base = field.residue(chunk_base)
+  head = (digits.size - 1) % chunk_digits + 1
+  var total = reduce_chunk(field, digits[..head])
+  for chunk in digits[head..].chunks(chunk_digits) {
+    total = field.add(field.multiply(total, base), reduce_chunk(field, chunk))
+  }
+
+  total
+}
+
+fn reduce_chunk(field: Field, digits: [u8]) -> Residue {
+  field.residue(digits.parse_digits(10) else panic("a long number has only digits"))
+}
+
+fn negate(field: Field, operand: Value?) -> Value? {
+  claim (result is none) == (operand is none)
+
+  a = try operand
+  Value { ..a, numerator: field.negate(a.numerator) }
+}
+
+fn reciprocal(operand: Value?) -> Value? {
+  claim (result is not none) == (operand is some(divisor) and divisor.numerator != zero)
+
+  a = try operand
+  if a.numerator == zero { return none }
+  Value { numerator: a.denominator, denominator: a.numerator }
+}
+
+fn add(field: Field, left: Value?, right: Value?) -> Value? {
+  claim (result is none) == (left is none or right is none)
+
+  (a, b) = (try left, try right)
+  if a.denominator == b.denominator {
+    return Value { ..a, numerator: field.add(a.numerator, b.numerator) }
+  }
+
+  Value {
+    numerator: field.add(
+      scale(field, a.numerator, b.denominator),
+      scale(field, b.numerator, a.denominator),
+    ),
+    denominator: scale(field, a.denominator, b.denominator),
+  }
+}
+
+fn multiply(field: Field, left: Value?, right: Value?) -> Value? {
+  claim (result is none) == (left is none or right is none)
+
+  (a, b) = (try left, try right)
+  Value {
+    numerator: field.multiply(a.numerator, b.numerator),
+    denominator: scale(field, a.denominator, b.denominator),
+  }
+}
+
+// Most denominators are 1.
+inline fn scale(field: Field, a: Residue, denominator: Residue) -> Residue {
+  if denominator == field.one { a } else { field.multiply(a, denominator) }
+}
