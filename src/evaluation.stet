@@ -38,6 +38,11 @@ pub fn evaluate(formula: Formula, point: Point) -> Values {
       :reciprocal => reciprocal(pop_operand(edit stack))
       :add => add(field, pop_operand(edit stack), pop_operand(edit stack))
       :multiply => multiply(field, pop_operand(edit stack), pop_operand(edit stack))
+      :power(exponent) => power(field, pop_operand(edit stack), base => field.power(base, exponent))
+      :long_power(index) => {
+        exponent = formula.long_exponents[index].limbs
+        power(field, pop_operand(edit stack), base => field.long_power(base, exponent))
+      }
     }
 
     stack.push(value)
@@ -107,6 +112,14 @@ fn multiply(field: Field, left: Value?, right: Value?) -> Value? {
     numerator: field.multiply(a.numerator, b.numerator),
     denominator: scale(field, a.denominator, b.denominator),
   }
+}
+
+fn power(field: Field, operand: Value?, raise: fn(Residue) -> Residue) -> Value? {
+  claim (result is none) == (operand is none)
+
+  a = try operand
+  denominator = if a.denominator == field.one { field.one } else { raise(a.denominator) }
+  Value { numerator: raise(a.numerator), denominator }
 }
 
 // Most denominators are 1.

@@ -32,9 +32,24 @@ test "constants of every length are read exactly" {
 test "nothing hides a division by zero" {
   expect value_at(each("1/x", "x/x", "0 * (1/x)", "1/(1/x)", "1/x - 1/x", "u = 1/x; 0*u"), 0)
     is none
-  expect value_at("1/{prime}", 0) is none
+  expect value_at(each("1/{prime}", "x^-1", "(1/x)^0"), 0) is none
 }
 
 test "a division by zero only affects what uses it" {
   expect value_at("u = 1/x; v = x + 3; v * v", 0) == 9
+}
+
+test "large powers follow Fermat's little theorem" {
+  expect value_at("x^{prime}", 5) == 5
+  expect value_at("x^(({prime} - 1)^3 + 2)", 5) == 25
+  expect value_at("(1/x)^-{prime}", 5) == 5
+  expect value_at("x^4294967296 / x^4294967295", 5) == 5
+  expect value_at("x^0", 0) == 1
+}
+
+test "decimals are exact" {
+  expect value_at("0.1 + .2 - 0.30", 0) == 0
+  expect value_at("1.25e-3 * 8E+3 + 2.", 0) == 12
+  expect value_at("1 / 0.5^2", 0) == 4
+  expect value_at("1e99999999999999999999 / 1e99999999999999999997", 0) == 100
 }

@@ -1,5 +1,6 @@
 // A formula as a program for a stack machine. Nothing is expanded, and nothing that runs it
 // recurses, so nesting has no limit.
+import big { Nat }
 
 // A number of more digits than this doesn't fit in a step.
 pub const max_short_digits = 9
@@ -14,6 +15,8 @@ pub type Step =
   | reciprocal
   | add
   | multiply
+  | power(exponent: u32)
+  | long_power(index: u32)
 
 // The steps leave one value on the stack for each named part, and then the formula's own on top. So
 // a part's index is also the position of its value.
@@ -22,6 +25,15 @@ pub data Formula {
   variables: List<Text> = [],
   parts: List<Text> = [],
   long_numbers: List<Text> = [],  // In decimal.
+  long_exponents: List<Nat> = [],
+}
+
+// Removes the later steps, along with the long numbers and exponents that they refer to.
+pub fn Formula.truncate(edit self, step_count: Size) {
+  while @steps.size > step_count and @steps.pop() is some(step) {
+    if step is :long_number(index) { @long_numbers.truncate(index) }
+    if step is :long_power(index) { @long_exponents.truncate(index) }
+  }
 }
 
 pub fn pop_operand<T>(edit stack: List<T>) -> T {

@@ -10,6 +10,7 @@ pub type Tree =
   | difference(Tree, Tree)
   | product(Tree, Tree)
   | quotient(Tree, Tree)
+  | power(Tree, Int)
 
 // Most numbers are tiny, so that terms often cancel and divisors are often zero.
 pub fn random_tree(edit rng: Rng, depth: Int) -> Tree {
@@ -24,11 +25,12 @@ pub fn random_tree(edit rng: Rng, depth: Int) -> Tree {
 
   a = random_tree(edit rng, depth - 1)
   b = random_tree(edit rng, depth - 1)
-  match rng.below(5) {
+  match rng.below(6) {
     0 => :negation(a)
     1 => :sum(a, b)
     2 => :difference(a, b)
     3 => :product(a, b)
+    4 => :power(a, rng.between(-2, 3))
     else => :quotient(a, b)
   }
 }
@@ -42,6 +44,7 @@ pub fn Tree.source(self) -> Text {
     :difference(a, b) => "({a.source()} - {b.source()})"
     :product(a, b) => "({a.source()} * {b.source()})"
     :quotient(a, b) => "({a.source()} / {b.source()})"
+    :power(a, exponent) => "({a.source()}^{exponent})"
   }
 }
 
@@ -79,5 +82,11 @@ pub fn Tree.exact_value(self, at: Map<Text, Integer>) -> Ratio? {
     :difference(a, b) => (try a.exact_value(at)).plus((try b.exact_value(at)).negated())
     :product(a, b) => (try a.exact_value(at)).times(try b.exact_value(at))
     :quotient(a, b) => (try a.exact_value(at)).times(try (try b.exact_value(at)).flipped())
+    :power(a, exponent) => {
+      base = try a.exact_value(at)
+      var product = Ratio { top: Integer.from_int(1) }
+      for _ in 0..exponent.abs() { product = product.times(base) }
+      if exponent < 0 { product.flipped() } else { product }
+    }
   }
 }

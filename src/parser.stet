@@ -1,4 +1,6 @@
 // Reads a formula by the shunting-yard method, which keeps waiting operators in a list.
+import big { Integer }
+import ./exponents { Calculator, read_integer }
 import ./formula { Formula, max_short_digits }
 import ./lexer { Lexer, Token }
 
@@ -9,6 +11,7 @@ table Operator | precedence: Int {
   multiply     | 2
   divide       | 2
   negate       | 3
+  power        | 4
 }
 
 table binary_operator(token: Token) -> Operator? {
@@ -16,10 +19,13 @@ table binary_operator(token: Token) -> Operator? {
   :minus => :subtract
   :times => :multiply
   :slash => :divide
+  :caret => :power
   else   => none
 }
 
-type Waiting { operator: Operator, offset: Size }
+// `operand_start` is the first step of the operand on the operator's right.
+type Waiting { operator: Operator, offset: Size, operand_start: Size }
+
 type Meaning = variable(u32) | part(u32)
 
 type Parser {
@@ -27,6 +33,7 @@ type Parser {
   formula: Formula = Formula {},
   names: Map<Text, Meaning> = Map(),
   waiting: List<Waiting> = [],
+  calculator: Calculator = Calculator(),
 }
 
 // The text is a series of definitions. The last is the formula itself, and needs no name.
@@ -65,6 +72,7 @@ fn Parser.check_is_new(self, name: Str, offset: Size) {
 fn Parser.define(edit self, name: Str) {
   @names[name] = :part(u32(@formula.parts.size))
   @formula.parts.push(name)
+  @calculator.end_part(@formula)
 }
 
 fn Parser.read_expression(edit self) {
@@ -74,7 +82,7 @@ fn Parser.read_expression(edit self) {
     while @lexer.token is :close { @close_group() }
 
     operator = binary_operator(@lexer.token) else break
-    @emit_waiting(operator.precedence)
+    if operator is not :power { @emit_waiting(operator.precedence) }  // a^b^c is a^(b^c).
     @postpone(operator)
     @lexer.advance()
   }
@@ -102,7 +110,7 @@ fn Parser.read_prefixes(edit self) {
 
 fn Parser.read_operand(edit self) {
   match @lexer.token {
-    :number => @read_number()
+    :number => push_number(edit @formula, @lexer.text())
     :name => @read_name()
     else => fail @lexer.error("expected a number, a name or (")
   }
@@ -121,10 +129,27 @@ fn Parser.read_name(edit self) {
   }
 }
 
-fn Parser.read_number(edit self) {
-  text = @lexer.text()
-  if not text.bytes.all(byte => byte.is_digit()) { fail @lexer.error("expected a whole number") }
-  push_digits(edit @formula, text)
+// A decimal is exact: 1.25e-3 is 125 * 10^-5.
+fn push_number(edit formula: Formula, text: Str) {
+  if text.bytes.all(byte => byte.is_digit()) { return push_digits(edit formula, text) }
+
+  (mantissa, exponent) = if text.has('E') { text.cut('E') } else { text.cut('e') }
+  (whole, after_point) = mantissa.cut('.')
+  decimals = after_point else ""
+  push_digits(edit formula, whole + decimals)
+  formula.steps.push(:number(10))
+  push_power(edit formula, read_integer(exponent else "0").sub_int(decimals.size))
+  formula.steps.push(:multiply)
+}
+
+fn push_power(edit formula: Formula, exponent: Integer) {
+  if exponent.negative { formula.steps.push(:reciprocal) }
+  if exponent.magnitude.to_u64() is some(word) and u32.of(word) is some(short) {
+    formula.steps.push(:power(short))
+  } else {
+    formula.steps.push(:long_power(u32(formula.long_exponents.size)))
+    formula.long_exponents.push(exponent.magnitude)
+  }
 }
 
 fn push_digits(edit formula: Formula, digits: Str) {
@@ -143,7 +168,7 @@ fn Parser.close_group(edit self) {
 }
 
 fn Parser.postpone(edit self, operator: Operator) {
-  @waiting.push(Waiting { operator, offset: @lexer.start })
+  @waiting.push(Waiting { operator, offset: @lexer.start, operand_start: @formula.steps.size })
 }
 
 // Emits the latest operators, for as long as they have at least this precedence.
@@ -161,6 +186,23 @@ fn Parser.emit(edit self, waiting: Waiting) {
     :multiply => @formula.steps.push(:multiply)
     :divide => @formula.steps.extend([:reciprocal, :multiply])
     :negate => @formula.steps.push(:negate)
+    :power => @emit_power(waiting)
     :group => panic("a group's precedence is too low for it to be emitted")
   }
+}
+
+// Replaces the exponent's steps with a power.
+fn Parser.emit_power(edit self, caret: Waiting) {
+  // Most exponents are a short number, and need no big integers.
+  if @formula.steps[caret.operand_start..] is [:number(short)] {
+    @formula.steps[caret.operand_start] = :power(short)
+    return
+  }
+
+  exponent = @calculator.exponent(@formula, caret.operand_start) catch problem {
+    fail @lexer.error_at(caret.offset, problem.message)
+  }
+
+  @formula.truncate(caret.operand_start)
+  push_power(edit @formula, exponent)
 }

@@ -29,6 +29,9 @@ test "operators group as they do in algebra" {
   expect parse("a / b * c") == parse("(a / b) * c")
   expect parse("a / -b / +c") == parse("(a / (-b)) / c")
   expect parse("-a + b") == parse("(-a) + b")
+  expect parse("-a^2") == parse("-(a^2)")
+  expect parse("a^2^3") == parse("a**8")
+  expect parse("b / a^-2 * c") == parse("(b / (a^(-2))) * c")
 }
 
 test "an expression runs on across lines" {

@@ -1,0 +1,41 @@
+import scan
+import ./parser { parse }
+
+fn expect_problem(source: Str, problem: Problem) {
+  _ = parse(source) catch scan.ParseError(e) {
+    expect e.message == problem.message
+    return
+  }
+
+  panic("{source} was accepted")
+}
+
+test "an exponent is any constant whose value is whole" {
+  expect parse("x^10^30") == parse("x^1" + "0".repeat(30))
+  expect parse("x^(3/2 + 1/2)") == parse("x^2")
+  expect parse("x^(6/-2)") == parse("x^-3")
+  expect parse("x^((-2)^3 + (-1/2)^-2)") == parse("x^-4")
+  expect parse("x^1.5e3") == parse("x^1500")
+  expect parse("x^(0^0 + 0^9^99 + (-1)^2^99)") == parse("x^2")
+}
+
+test "an exponent may use named parts" {
+  parts = "n = 7; u = x + n; m = n / 2 * (n + 1); "
+  expect parse(parts + "u^m * x^(m - n)") == parse(parts + "u^28 * x^21")
+}
+
+test "a long chain of named parts is followed once, with no recursion" {
+  var parts = "n0 = 0\n"
+  for i in 0..20_000 { parts.add("n{i + 1} = 2*n{i} - n{i} + 1\n") }
+  expect parse(parts + "f = x^n20000").steps.last() == :power(20_000)
+}
+
+test "other exponents are refused" {
+  expect_problem("2^x", :not_constant)
+  expect_problem("n = x + 1; 2^n", :not_constant)
+  expect_problem("x^(1/2)", :not_whole)
+  expect_problem("x^0.5", :not_whole)
+  expect_problem("x^(1/0)", :undefined)
+  expect_problem("x^9^9^9^9", :too_large)
+  expect_problem("x^2^2^64", :too_large)
+}
