@@ -1,0 +1,125 @@
+// Bounds the degree and the coefficients that a formula would have if it were expanded.
+//
+// Each subexpression is a fraction N / D of polynomials with whole coefficients, where D is a
+// product of powers of *divisors*: the numerators of whatever has been divided by. A sum is put
+// over the least common multiple of those products. Wherever no division by zero occurs, even
+// modulo a prime, no divisor in D is zero and the value is N / D.
+import big { Nat }
+import ./formula { Formula, pop_operand }
+
+// An amount this large gives no bound on the chance of error, so this stands for any larger one
+// too.
+pub const huge: i128 = 1 << 125
+
+pub type Amount = i128 where 0 <= it <= huge
+
+// A polynomial has at most this total degree, and the absolute values of its coefficients add up to
+// at most 2^bits. Both add when polynomials are multiplied.
+pub data Extent { degree: Amount = 0, bits: Amount = 0 }
+
+type Shape {
+  denominator: Extent = Extent {},  // Bounds the total of the extents of D's divisors.
+  excess: Extent = Extent {},       // Bounds how far N's extent is above that total.
+  multiplicity: Amount = 0,         // Bounds the power of any one divisor in D.
+}
+
+// A Shape, with the total extent of the divisors in its formula.
+pub type Bound { shape: Shape, divisors: Extent }
+
+pub data Bounds { whole: Bound, parts: List<Bound> }
+
+pub fn measure(formula: Formula) -> Bounds {
+  var stack = List<Shape>(), divisors = Extent {}
+  for step in formula.steps {
+    shape = match step {
+      :number(number) => Shape { excess: Extent { bits: ceil_log2(number) } }
+      :long_number(index) => {
+        // Three digits need fewer than ten bits.
+        Shape { excess: Extent { bits: (formula.long_numbers[index].size * 10).ceil_div(3) } }
+      }
+      :variable(_) => Shape { excess: Extent { degree: 1 } }
+      :part(index) => stack[index]
+      :negate => continue
+      :reciprocal => pop_operand(edit stack).reciprocal(edit divisors)
+      :add => pop_operand(edit stack).add(pop_operand(edit stack), divisors)
+      :multiply => pop_operand(edit stack).multiply(pop_operand(edit stack))
+      :power(exponent) => pop_operand(edit stack).power(exponent)
+      :long_power(index) => pop_operand(edit stack).power(amount(formula.long_exponents[index]))
+    }
+
+    stack.push(shape)
+  }
+
+  whole = Bound { shape: pop_operand(edit stack), divisors }
+  Bounds { whole, parts: stack.map(shape => Bound { shape, divisors }) }
+}
+
+// Bounds the numerator of first - second, which is the zero polynomial just if the two are equal.
+pub fn difference(first: Bound, second: Bound) -> Extent {
+  first.shape.add(second.shape, first.divisors.plus(second.divisors)).numerator()
+}
+
+fn Shape.numerator(self) -> Extent { @denominator.plus(@excess) }
+
+// N becomes a new divisor. The old D is no larger than N's bound, so there's no excess.
+fn Shape.reciprocal(self, edit divisors: Extent) -> Shape {
+  divisors = divisors.plus(@numerator())
+  Shape { denominator: @numerator(), multiplicity: 1 }
+}
+
+// The common denominator divides both the product of the two and a power of all the divisors. With
+// only the first of those, each line of a recurrence such as b = a + a/20 would double the bound.
+fn Shape.add(self, other: Shape, divisors: Extent) -> Shape {
+  multiplicity = max(@multiplicity, other.multiplicity)
+  Shape {
+    denominator: @denominator.plus(other.denominator).least(divisors.times(multiplicity)),
+    excess: @excess.greatest(other.excess).plus(Extent { bits: 1 }),
+    multiplicity,
+  }
+}
+
+fn Shape.multiply(self, other: Shape) -> Shape {
+  Shape {
+    denominator: @denominator.plus(other.denominator),
+    excess: @excess.plus(other.excess),
+    multiplicity: capped_sum(@multiplicity, other.multiplicity),
+  }
+}
+
+fn Shape.power(self, exponent: Amount) -> Shape {
+  Shape {
+    denominator: @denominator.times(exponent),
+    excess: @excess.times(exponent),
+    multiplicity: capped_product(@multiplicity, exponent),
+  }
+}
+
+fn Extent.plus(self, other: Extent) -> Extent {
+  Extent { degree: capped_sum(@degree, other.degree), bits: capped_sum(@bits, other.bits) }
+}
+
+fn Extent.times(self, factor: Amount) -> Extent {
+  Extent { degree: capped_product(@degree, factor), bits: capped_product(@bits, factor) }
+}
+
+fn Extent.least(self, other: Extent) -> Extent {
+  Extent { degree: min(@degree, other.degree), bits: min(@bits, other.bits) }
+}
+
+fn Extent.greatest(self, other: Extent) -> Extent {
+  Extent { degree: max(@degree, other.degree), bits: max(@bits, other.bits) }
+}
+
+fn capped_sum(a: Amount, b: Amount) -> Amount { min(a + b, huge) }
+
+fn capped_product(a: Amount, b: Amount) -> Amount {
+  claim result == min(a * b, huge)
+
+  min(a.checked_mul(b) else huge, huge)
+}
+
+fn amount(number: Nat) -> Amount { min(number.to_integer().to_i128() else huge, huge) }
+
+fn ceil_log2(number: u32) -> Amount {
+  if number == 0 { 0 } else { (number - 1).bit_width() }
+}

@@ -1,0 +1,125 @@
+import big { Integer }
+import random
+import ./model { Tree }
+import ./parser { parse }
+
+fn extent_of(first: Str, second: Str = "0") -> Extent {
+  difference(measure(parse(first)).whole, measure(parse(second)).whole)
+}
+
+expect extent_of("(x + y)^10") == Extent { degree: 10, bits: 11 }
+expect extent_of("1/x + 1/y", "8") == Extent { degree: 2, bits: 4 }
+expect extent_of("(-1)^10^100") == Extent { degree: 0, bits: 1 }
+expect extent_of("x^10^100") == Extent { degree: huge, bits: 1 }
+expect extent_of("((2*x)^2^100)^2^100") == Extent { degree: huge, bits: huge }
+
+test "a recurrence with fractions doesn't double the bound on each line" {
+  var source = "a0 = x\n"
+  for i in 0..360 { source.add("a{i + 1} = a{i} + a{i} * rate / 12 - payment\n") }
+  extent = extent_of(source)
+  expect extent.degree == 361 and extent.bits < 1_000_000
+}
+
+// The plain version expands everything. A polynomial maps the powers of x and y to a coefficient.
+type Polynomial = Map<(Int, Int), Integer>
+
+// The denominator maps a position in the list of divisors to its power.
+data Expanded { numerator: Polynomial, denominator: Map<Int, Int> = Map() }
+
+fn term(coefficient: Int, x: Int = 0, y: Int = 0) -> Polynomial {
+  Map.of_pairs([((x, y), Integer.from_int(coefficient))])
+}
+
+fn add_term(edit total: Polynomial, powers: (Int, Int), coefficient: Integer) {
+  total[powers] = coefficient.add(total.get(powers) else Integer.from_int(0))
+}
+
+fn product(a: Polynomial, b: Polynomial) -> Polynomial {
+  var total: Polynomial = Map()
+  for (x1, y1), c1 in a {
+    for (x2, y2), c2 in b { add_term(edit total, (x1 + x2, y1 + y2), c1.mul(c2)) }
+  }
+
+  total
+}
+
+fn Expanded.numerator_over(self, common: Map<Int, Int>, divisors: [Polynomial]) -> Polynomial {
+  var numerator = @numerator
+  for index, power in common {
+    for _ in (@denominator.get(index) else 0)..power {
+      numerator = product(numerator, divisors[index])
+    }
+  }
+
+  numerator
+}
+
+fn Expanded.plus(self, other: Expanded, divisors: [Polynomial]) -> Expanded {
+  var common = @denominator
+  for index, power in other.denominator { common[index] = max(power, common.get(index) else 0) }
+  var numerator = @numerator_over(common, divisors)
+  for powers, c in other.numerator_over(common, divisors) { add_term(edit numerator, powers, c) }
+  Expanded { numerator, denominator: common }
+}
+
+fn Expanded.times(self, other: Expanded) -> Expanded {
+  var denominator = @denominator
+  for index, power in other.denominator { denominator.get_or_insert(index, 0) += power }
+  Expanded { numerator: product(@numerator, other.numerator), denominator }
+}
+
+fn Expanded.flipped(self, edit divisors: List<Polynomial>) -> Expanded {
+  numerator = Expanded { numerator: term(1) }.numerator_over(@denominator, divisors)
+  divisors.push(@numerator)
+  Expanded { numerator, denominator: Map.of_pairs([(divisors.size - 1, 1)]) }
+}
+
+fn expand(tree: Tree, edit divisors: List<Polynomial>) -> Expanded {
+  match tree {
+    :number(number) => Expanded { numerator: Map.of_pairs([((0, 0), number)]) }
+    :variable(name) => Expanded {
+      numerator: if name == "x" { term(1, x: 1) } else { term(1, y: 1) },
+    }
+    :negation(a) => expand(a, edit divisors).times(Expanded { numerator: term(-1) })
+    :sum(a, b) => {
+      (left, right) = (expand(a, edit divisors), expand(b, edit divisors))
+      left.plus(right, divisors)
+    }
+    :difference(a, b) => expand(:sum(a, :negation(b)), edit divisors)
+    :product(a, b) => expand(a, edit divisors).times(expand(b, edit divisors))
+    :quotient(a, b) => expand(:product(a, :power(b, -1)), edit divisors)
+    :power(a, exponent) => {
+      var base = expand(a, edit divisors), total = Expanded { numerator: term(1) }
+      if exponent < 0 { base = base.flipped(edit divisors) }
+      for _ in 0..exponent.abs() { total = total.times(base) }
+      total
+    }
+  }
+}
+
+fn expect_within(polynomial: Polynomial, extent: Extent) {
+  var total = Nat.zero()
+  for (x, y), coefficient in polynomial {
+    expect x + y <= extent.degree
+    total = total.add(coefficient.magnitude)
+  }
+
+  expect total.compare(Nat.from_u64(1).shl(Size(extent.bits))) <= 0
+}
+
+test "the expanded difference is within its bounds" (seed: u64) {
+  var rng = random.new(seed), divisors = List<Polynomial>()
+  (first, second) = (model.random_tree(edit rng, 4), model.random_tree(edit rng, 2))
+  expanded = expand(:difference(first, second), edit divisors)
+  expect_within(expanded.numerator, extent_of(first.source(), second.source()))
+}
+
+test "so is a formula whose terms share the divisors of named parts" (seed: u64) {
+  var rng = random.new(seed), divisors = List<Polynomial>()
+  (a, b) = (model.random_tree(edit rng, 2), model.random_tree(edit rng, 2))
+  u = expand(:quotient(a, b), edit divisors)
+  v = expand(:power(a, -1), edit divisors)
+  expanded = u.times(u).plus(u.times(v), divisors).plus(u, divisors).plus(v, divisors)
+  source = "u = {a.source()} / {b.source()}; v = 1 / {a.source()}; u^2 + u*v + u + v"
+  expect_within(expanded.numerator, extent_of(source))
+}
