@@ -9,7 +9,7 @@ import ./formula { Formula, pop_operand }
 
 // An amount this large gives no bound on the chance of error, so this stands for any larger one
 // too.
-pub const huge: i128 = 1 << 125
+pub const huge: i128 = 1 << 122
 
 pub type Amount = i128 where 0 <= it <= huge
 
