@@ -28,6 +28,12 @@ pub data Formula {
   long_exponents: List<Nat> = [],
 }
 
+pub fn Formula.part_positions(self) -> Map<Text, Size> {
+  var positions = Map<Text, Size>()
+  for position, name in @parts { positions[name] = position }
+  positions
+}
+
 // Removes the later steps, along with the long numbers and exponents that they refer to.
 pub fn Formula.truncate(edit self, step_count: Size) {
   while @steps.size > step_count and @steps.pop() is some(step) {

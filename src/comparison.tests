@@ -1,0 +1,101 @@
+import big { Integer }
+import random { Rng }
+import ./model { Tree }
+import ./pair { NameClash }
+import ./parser { parse }
+
+fn pair_of(first: Str, second: Str) -> Pair { Pair(parse(first), parse(second)) }
+
+fn summary(verdict: Verdict) -> Str {
+  match verdict {
+    :different => "different"
+    :probably_equal(_) => "equal"
+    :undefined => "undefined"
+    :too_large => "too large"
+  }
+}
+
+fn verdicts(first: Str, second: Str) -> Text {
+  compare(pair_of(first, second), 128).checks.map(check => summary(check.verdict())).join(", ")
+}
+
+expect verdicts("(x^2 - 1) / (x - 1)", "x + 1") == "equal"
+expect verdicts("(x^2 - y^2)^10^30", "(x - y)^10^30 * (x + y)^10^30") == "equal"
+expect verdicts("x", "x + 1e-1000000") == "different"
+expect verdicts("x", "y") == "different"
+
+// These would fool a test that always used the prime 2^127 - 1.
+expect verdicts("x^(2^127 - 1)", "x") == "different"
+expect verdicts("2^127", "1") == "different"
+
+expect verdicts("1 / (x - x)", "1 / (x - x)") == "undefined"
+expect verdicts("0 / 0", "x") == "undefined"
+expect verdicts("x^10^50", "x * x^(10^50 - 1)") == "too large"
+expect verdicts("x^10^50", "x * x^10^50") == "different"
+
+expect verdicts("u = 2*x; v = y; u + v", "v = -y; u = x + x; u - v") == "equal, equal, different"
+expect verdicts("u = 1/0; x", "u = 1; x") == "equal, undefined"
+expect verdicts("u = x; u/0", "u = x; u") == "undefined, equal"
+expect verdicts("u = x + 1; u^2", "u * u") fails NameClash { name: "u" }
+
+test "a trial at a pole is discarded, and a later one decides" {
+  pair = pair_of("u = x; x / x", "u = x + 1; 2 * x / x")
+  var comparison = plan(pair, [:parts(0, 0)], 1)
+  comparison.run_trial(pair, Point { prime: i128.max_value(), variables: Map.of_pairs([("x", 0)]) })
+  tally = comparison.whole().tally
+  expect tally.verdict() is none and tally.agreed == 0 and tally.discarded == 1
+
+  comparison.run_trial(pair, Point { prime: i128.max_value(), variables: Map.of_pairs([("x", 5)]) })
+  expect comparison.witnesses.map(witness => witness.mismatches) == [
+    [Mismatch { subject: :parts(0, 0), first: 0, second: 1 }],
+    [Mismatch { subject: :whole, first: 1, second: 2 }],
+  ]
+}
+
+// Returns a formula that equals this one wherever both are defined.
+fn disguise(tree: Tree, edit rng: Rng) -> Tree {
+  rewritten: Tree = match tree {
+    :sum(a, b) => :difference(disguise(b, edit rng), :negation(disguise(a, edit rng)))
+    :difference(a, b) => :negation(:difference(disguise(b, edit rng), a))
+    :product(a, :sum(b, c)) => :sum(:product(disguise(a, edit rng), b), :product(c, a))
+    :quotient(a, b) => :power(:quotient(b, disguise(a, edit rng)), -1)
+    :power(a, exponent) => :product(disguise(a, edit rng), :power(a, exponent - 1))
+    else => tree
+  }
+
+  other = model.random_tree(edit rng, 1)
+  match rng.below(4) {
+    0 => :quotient(:product(rewritten, other), other)
+    1 => :difference(:sum(other, rewritten), other)
+    else => rewritten
+  }
+}
+
+test "equal formulas are never different, and are probably equal if both are defined" (seed: u64) {
+  var rng = random.new(seed)
+  first = model.random_tree(edit rng, 4)
+  second = disguise(first, edit rng)
+  at = Map.of(["x", "y"], name => ("{name}", Integer.from_int(rng.below(1 << 62))))
+  is_defined = first.exact_value(at) is not none and second.exact_value(at) is not none
+  expect verdicts(first.source(), second.source()) == if is_defined { "equal" } else { "undefined" }
+}
+
+test "every witness reproduces, also in exact fractions" (seed: u64) {
+  var rng = random.new(seed)
+  (first, second) = (model.random_tree(edit rng, 3), model.random_tree(edit rng, 3))
+  pair = pair_of(first.source(), second.source())
+  comparison = compare(pair, 128)
+  expect comparison.witnesses.size == Int(comparison.whole().verdict() is :different)
+  for witness in comparison.witnesses {
+    expect witness.reproduces(pair)
+
+    at = Map.of_pairs(
+      witness.point.variables.map((name, value) => (name, Integer.from_i128(value)))
+    )
+    prime = witness.point.prime
+    mismatch = witness.mismatches[0]
+    expect mismatch.first != mismatch.second
+    expect first.exact_value(at) is some(exact) and exact.is_congruent(mismatch.first, prime)
+    expect second.exact_value(at) is some(other) and other.is_congruent(mismatch.second, prime)
+  }
+}

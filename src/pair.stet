@@ -1,0 +1,77 @@
+// Two formulas over the same variables, and what evaluating both at one point shows.
+import ./evaluation { Point, Value, Values, evaluate }
+import ./field { Field, Natural }
+import ./formula { Formula }
+import ./primes
+import ./tally { Outcome }
+
+pub type Pair {
+  pub readonly first: Formula,
+  pub readonly second: Formula,
+  pub readonly variables: Set<Text>,
+}
+
+// One formula defines this name, and the other uses it as a variable. Its definition was probably
+// forgotten there, and comparing them anyway would report a difference that isn't real.
+pub data NameClash { name: Text }
+
+// What's being compared: the formulas themselves, or a named part of each.
+pub type Subject = whole | parts(first: Size, second: Size)
+
+pub data Mismatch { subject: Subject, first: Natural, second: Natural }
+
+pub type Trial { field: Field, first: Values, second: Values }
+
+pub fn Pair.new(take first: Formula, take second: Formula) -> Pair {
+  var variables = Set.of(first.variables)
+  variables.extend(second.variables)
+  check_names(first, variables)
+  check_names(second, variables)
+  Pair { first, second, variables }
+}
+
+fn check_names(formula: Formula, variables: Set<Text>) {
+  if formula.parts.first_where(name => variables.has(name)) is some(name) {
+    fail NameClash { name }
+  }
+}
+
+pub fn Pair.random_point(self) -> Point {
+  var point = Point { prime: primes.random_prime(), variables: Map() }
+  for name in @variables { point.variables[name] = primes.random_below(point.prime) }
+  point
+}
+
+pub fn Pair.trial(self, point: Point) -> Trial {
+  Trial {
+    field: Field(point.prime),
+    first: evaluate(@first, point),
+    second: evaluate(@second, point),
+  }
+}
+
+fn Trial.values(self, subject: Subject) -> (Value?, Value?) {
+  match subject {
+    :whole => (@first.whole, @second.whole)
+    :parts(first, second) => (@first.parts[first], @second.parts[second])
+  }
+}
+
+pub fn Trial.outcome(self, subject: Subject) -> Outcome {
+  claim (result is :discarded) == match subject {
+    :whole => @first.whole is none or @second.whole is none
+    :parts(i, j) => @first.parts[i] is none or @second.parts[j] is none
+  }
+
+  (some(first), some(second)) = @values(subject) else return :discarded
+  if first.equals(second, @field) { :agreed } else { :mismatched }
+}
+
+// Returns none unless both sides are defined, and differ.
+pub fn Trial.mismatch(self, subject: Subject) -> Mismatch? {
+  claim (result is not none) == (@outcome(subject) is :mismatched)
+
+  (some(first), some(second)) = @values(subject) else return none
+  if first.equals(second, @field) { return none }
+  Mismatch { subject, first: first.number(@field), second: second.number(@field) }
+}
