@@ -36,6 +36,11 @@ fn check_names(formula: Formula, variables: Set<Text>) {
   }
 }
 
+pub fn Pair.parts_label(self, first: Size, second: Size) -> Text {
+  (first_name, second_name) = (@first.parts[first], @second.parts[second])
+  if first_name == second_name { first_name } else { "{first_name} and {second_name}" }
+}
+
 pub fn Pair.random_point(self) -> Point {
   var point = Point { prime: primes.random_prime(), variables: Map() }
   for name in @variables { point.variables[name] = primes.random_below(point.prime) }
