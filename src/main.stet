@@ -8,11 +8,14 @@ import ./pair { Pair }
 import ./parser { parse }
 import ./report { report }
 import ./tally { ErrorBits, Verdict }
+import ./witness
 
 // Compares two algebraic formulas at random points, modulo random 127-bit primes.
 type Command =
   // exit with 0 if probably equal, 1 if different, or 3 if undecided
   | compare(first: cli.File, second: cli.File, CompareOptions)
+  // check the witnesses in a report, and exit with 0 if all of them reproduce, or else with 1
+  | replay(first: cli.File, second: cli.File, report: cli.File)
 
 data CompareOptions {
   bits: ErrorBits = 128,  // make the chance of error at most 2^-N
@@ -55,14 +58,34 @@ fn print(text: Str) {
   io.with_stdout(add => add(text)) catch e { fail Refusal { message: "output was lost: {e}" } }
 }
 
+fn run_compare(pair: Pair, options: CompareOptions) -> u8 {
+  comparison = compare(pair, options.bits)
+  print(report(pair, comparison))
+  exit_code(comparison.whole().verdict())
+}
+
+fn run_replay(pair: Pair, file: cli.File) -> u8 {
+  text = read_text(file)
+  witnesses = witness.read_all(text, pair) catch damage {
+    fail Refusal { message: "{file.text()}:{damage.line}: {damage.problem.message}" }
+  }
+
+  if witnesses.is_empty() { fail Refusal { message: "{file.text()} has no witness" } }
+
+  results = witnesses.map(found => found.reproduces(pair))
+  for index, reproduces in results {
+    print(
+      "Witness {index + 1} {if reproduces { "reproduces exactly" } else { "doesn't reproduce" }}.\n"
+    )
+  }
+
+  if results.has(false) { 1 } else { 0 }
+}
+
 fn run(command: Command) -> u8 {
   match command {
-    :compare(first, second, options) => {
-      pair = read_pair(first, second)
-      comparison = compare(pair, options.bits)
-      print(report(pair, comparison))
-      exit_code(comparison.whole().verdict())
-    }
+    :compare(first, second, options) => run_compare(read_pair(first, second), options)
+    :replay(first, second, file) => run_replay(read_pair(first, second), file)
   }
 }
 

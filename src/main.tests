@@ -76,3 +76,19 @@ test "a definition that's missing from one formula is refused" with scenarios {
       == refused("u is a named part in one formula, but a variable in the other")
   })
 }
+
+test "a saved report replays, until the mistake is mended" with scenarios {
+  with_formulas("u = 1/x + 1/y; u^3", "u = 1/(x + y); u^3", () => {
+    scenarios.write_file("report", run_command("compare a b").stdout)
+    expect run_command("replay a b report")
+      == CommandResult { stdout: "Witness 1 reproduces exactly.\n" }
+
+    scenarios.write_file("b", "u = (x + y)/(x*y); u^3")
+    expect run_command("replay a b report")
+      == CommandResult { exit_code: 1, stdout: "Witness 1 doesn't reproduce.\n" }
+
+    scenarios.write_file("report", "\nWitness modulo the prime 91\n")
+    expect run_command("replay a b report") == refused("report:2: expected a 127-bit prime")
+    expect run_command("replay a b a") == refused("a has no witness")
+  })
+}

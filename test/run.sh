@@ -28,6 +28,9 @@ expect_text out 'Probably equal, but not proven'
 
 expect_exit 1 "$PROGRAM" compare original wrong
 expect_text out 'Witness modulo the prime'
+mv out report
+expect_exit 0 "$PROGRAM" replay original wrong report
+expect_exit 1 "$PROGRAM" replay original right report
 
 expect_exit 3 "$PROGRAM" compare original undefined
 expect_text out 'Undecided'
