@@ -1,6 +1,7 @@
 // Runs trials until the formulas, and each pair of named parts, have a verdict.
 import ./bounds
 import ./evaluation { Point }
+import ./matching { match_parts }
 import ./pair { Mismatch, Pair, Subject }
 import ./tally { ErrorBits, Tally, Verdict }
 import ./witness { Witness }
@@ -11,7 +12,7 @@ pub data Check { subject: Subject, tally: Tally }
 pub data Comparison { checks: List<Check>, witnesses: List<Witness> = [] }
 
 pub fn compare(pair: Pair, wanted_bits: ErrorBits) -> Comparison {
-  var comparison = plan(pair, namesakes(pair), wanted_bits)
+  var comparison = plan(pair, match_parts(pair), wanted_bits)
   while comparison.checks.any(check => check.tally.verdict() is none) {
     comparison.run_trial(pair, pair.random_point())
   }
@@ -24,16 +25,6 @@ pub fn Check.verdict(self) -> Verdict { @tally.verdict() else panic("compare set
 pub fn Comparison.whole(self) -> read Check { @checks[0] }
 
 pub fn Comparison.parts(self) -> [Check] { @checks[1..] }
-
-fn namesakes(pair: Pair) -> List<Subject> {
-  positions = pair.second.part_positions()
-  var subjects = List<Subject>()
-  for first, name in pair.first.parts {
-    if positions.get(name) is some(second) { subjects.push(:parts(first, second)) }
-  }
-
-  subjects
-}
 
 fn plan(pair: Pair, parts: [Subject], wanted_bits: ErrorBits) -> Comparison {
   (first, second) = (bounds.measure(pair.first), bounds.measure(pair.second))

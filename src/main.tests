@@ -92,3 +92,15 @@ test "a saved report replays, until the mistake is mended" with scenarios {
     expect run_command("replay a b a") == refused("a has no witness")
   })
 }
+
+test "a renamed part is listed under both names" with scenarios {
+  expected = """
+    Named parts:
+      u and sum: probably equal (chance of error at most 2^-240)
+      gap: only in the second formula
+
+    """
+  with_formulas("u = x + y; u", "sum = y + x; gap = y - x; sum", () => {
+    expect run_command("compare a b").stdout.ends_with(expected)
+  })
+}
