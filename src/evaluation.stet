@@ -23,6 +23,14 @@ pub fn Value.number(self, field: Field) -> Natural {
   field.number(field.multiply(@numerator, field.inverse(@denominator)))
 }
 
+// Returns each part's `number`, with just one inverse for all of them.
+pub fn Values.part_numbers(self, field: Field) -> List<Natural?> {
+  inverses = field.inverses(@parts.map(part => part?.denominator else field.one))
+  List.filled_by(@parts.size, index => {
+    @parts[index].map(part => field.number(field.multiply(part.numerator, inverses[index])))
+  })
+}
+
 // The point needs a value for each of the formula's variables.
 pub fn evaluate(formula: Formula, point: Point) -> Values {
   field = Field(point.prime)

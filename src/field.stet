@@ -112,3 +112,20 @@ pub fn Field.inverse(self, a: Residue) -> Residue {
 
   inverse
 }
+
+// Inverts the product of all the numbers, and recovers each one's inverse with three products.
+pub fn Field.inverses(self, numbers: [Residue]) -> List<Residue> {
+  var inverses = List<Residue>(), product = @one
+  for number in numbers {
+    inverses.push(product)
+    product = @multiply(product, number)
+  }
+
+  var inverse = @inverse(product)
+  for index, number in reverse numbers {
+    inverses[index] = @multiply(inverses[index], inverse)
+    inverse = @multiply(inverse, number)
+  }
+
+  inverses
+}

@@ -41,3 +41,9 @@ test "the inverse of 2 is half of one more than the prime" {
   field = Field(i128.max_value())
   expect field.number(field.inverse(field.residue(2))) == 1 << 126
 }
+
+test "inverting numbers together is the same as one at a time" (numbers: List<u64>) {
+  field = Field(modulus_floor + 7)
+  residues = numbers.map(number => field.residue(i128(number) + 1))
+  expect field.inverses(residues) == residues.map(residue => field.inverse(residue))
+}

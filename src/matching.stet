@@ -1,6 +1,5 @@
 // Chooses which named parts to compare: by name where that's shared, and otherwise by value.
-import ./evaluation { Point, evaluate }
-import ./field { Field, Natural }
+import ./field { Natural }
 import ./formula { Formula }
 import ./pair { Pair, Subject }
 
@@ -11,8 +10,7 @@ pub fn match_parts(pair: Pair) -> List<Subject> {
   if forward.is_empty() or backward.is_empty() { return [] }
 
   if forward.has(none) or backward.has(none) {
-    point = pair.random_point()
-    (first, second) = (part_values(pair.first, point), part_values(pair.second, point))
+    (first, second) = pair.trial(pair.random_point()).part_numbers()
     match_by_value(edit forward, first, second)
     match_by_value(edit backward, second, first)
   }
@@ -33,11 +31,6 @@ pub fn match_parts(pair: Pair) -> List<Subject> {
 fn namesakes(formula: Formula, other: Formula) -> List<Size?> {
   positions = other.part_positions()
   formula.parts.map(name => positions.get(name))
-}
-
-fn part_values(formula: Formula, point: Point) -> List<Natural?> {
-  field = Field(point.prime)
-  evaluate(formula, point).parts.map(part => part?.number(field))
 }
 
 // Gives each part that has no partner the earliest of the others that has its value.

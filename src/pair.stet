@@ -55,6 +55,10 @@ pub fn Pair.trial(self, point: Point) -> Trial {
   }
 }
 
+pub fn Trial.part_numbers(self) -> (List<Natural?>, List<Natural?>) {
+  (@first.part_numbers(@field), @second.part_numbers(@field))
+}
+
 fn Trial.values(self, subject: Subject) -> (Value?, Value?) {
   match subject {
     :whole => (@first.whole, @second.whole)
