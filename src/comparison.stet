@@ -1,4 +1,5 @@
 // Runs trials until the formulas, and each pair of named parts, have a verdict.
+import parallel
 import ./bounds
 import ./evaluation { Point }
 import ./matching { match_parts }
@@ -27,7 +28,8 @@ pub fn Comparison.whole(self) -> read Check { @checks[0] }
 pub fn Comparison.parts(self) -> [Check] { @checks[1..] }
 
 fn plan(pair: Pair, parts: [Subject], wanted_bits: ErrorBits) -> Comparison {
-  (first, second) = (bounds.measure(pair.first), bounds.measure(pair.second))
+  (first, second) =
+    parallel.both_complete(() => bounds.measure(pair.first), () => bounds.measure(pair.second))
   checks = ([Subject.whole] + parts).map(subject => {
     extent = match subject {
       :whole => bounds.difference(first.whole, second.whole)

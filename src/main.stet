@@ -1,6 +1,7 @@
 // The formeq command. It reads the files, and leaves the rest to the other modules.
 import cli
 import io
+import parallel
 import system
 import ./comparison { compare }
 import ./formula { Formula }
@@ -45,8 +46,11 @@ fn parse_file(name: Str, source: Str) -> Formula {
 }
 
 fn read_pair(first: cli.File, second: cli.File) -> Pair {
-  first_formula = parse_file(first.text(), read_text(first))
-  second_formula = parse_file(second.text(), read_text(second))
+  (first_source, second_source) = (read_text(first), read_text(second))
+  (first_formula, second_formula) = parallel.both_complete(
+    () => parse_file(first.text(), first_source),
+    () => parse_file(second.text(), second_source),
+  )
   Pair(first_formula, second_formula) catch clash {
     fail Refusal {
       message: "{clash.name} is a named part in one formula, but a variable in the other",

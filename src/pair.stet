@@ -1,4 +1,5 @@
 // Two formulas over the same variables, and what evaluating both at one point shows.
+import parallel
 import ./evaluation { Point, Value, Values, evaluate }
 import ./field { Field, Natural }
 import ./formula { Formula }
@@ -48,11 +49,9 @@ pub fn Pair.random_point(self) -> Point {
 }
 
 pub fn Pair.trial(self, point: Point) -> Trial {
-  Trial {
-    field: Field(point.prime),
-    first: evaluate(@first, point),
-    second: evaluate(@second, point),
-  }
+  (first, second) =
+    parallel.both_complete(() => evaluate(@first, point), () => evaluate(@second, point))
+  Trial { field: Field(point.prime), first, second }
 }
 
 pub fn Trial.part_numbers(self) -> (List<Natural?>, List<Natural?>) {
