@@ -99,3 +99,13 @@ test "every witness reproduces, also in exact fractions" (seed: u64) {
     expect second.exact_value(at) is some(other) and other.is_congruent(mismatch.second, prime)
   }
 }
+
+test "any run of tokens is either refused, or isn't different from itself" (seed: u64) {
+  var rng = random.new(seed)
+  tokens = "x x u β 0 1 2 .5 1e 12345678901 + - * / ^ ( ) u= ; = # \n ² .".split(' ').list()
+  for _ in 0..30 {
+    source = List.filled_by(rng.below(9), _ => tokens[rng.below(tokens.size)]).join("")
+    formula = parse(source) catch _ { continue }
+    expect compare(Pair(formula, formula), 1).witnesses.is_empty()
+  }
+}

@@ -1,0 +1,64 @@
+#!/usr/bin/env python3
+# Checks the built program, $PROGRAM, against Python's own parser and exact fractions. The formulas
+# have few parentheses, so this also checks how operators group.
+import os
+import random
+import re
+import subprocess
+from fractions import Fraction
+from pathlib import Path
+
+rng = random.Random(1)
+
+
+def operand(depth):
+    if depth > 0 and rng.random() < 0.4:
+        base = f"({expression(depth - 1)})"
+    else:
+        base = rng.choice(["x", "x", "y", "0", "1", "3", "0.25", "1.5e-3", str(rng.getrandbits(200))])
+    return rng.choice(["", "", "", "-", "+"]) + base + rng.choice(["", "", "", "^2", "^-1", "^-2^0"])
+
+
+def expression(depth):
+    text = operand(depth)
+    for _ in range(rng.randrange(4)):
+        text += f" {rng.choice('+-*/')} {operand(depth)}"
+    return text
+
+
+def exact_value(formula, point):
+    code = re.sub(r"[\d.]+(e-\d+)?", r"Fraction('\g<0>')", formula).replace("^", "**")
+    try:
+        return eval(code, {"Fraction": Fraction}, point)
+    except ZeroDivisionError:
+        return None
+
+
+def check_witness(report, formulas):
+    prime = int(re.search(r"prime (\d+)", report)[1])
+    assert prime.bit_length() == 127 and pow(3, prime - 1, prime) == 1, report
+    point = {name: Fraction(value) for name, value in re.findall(r"(\w) = (\d+)", report)}
+    printed = [int(value) for value in re.search(r"formula: (\d+) != (\d+)", report).groups()]
+    exact = [exact_value(formula, point) for formula in formulas]
+    reduced = [value.numerator * pow(value.denominator, -1, prime) % prime for value in exact]
+    assert printed == reduced and exact[0] != exact[1], (formulas, report)
+
+
+codes_seen = set()
+for _ in range(400):
+    first, other = expression(2), expression(1)
+    second = rng.choice([other, f"({other}) * ({first}) / ({other})"])
+    Path("first").write_text(first)
+    Path("second").write_text(second)
+    command = [os.environ["PROGRAM"], "compare", "first", "second"]
+    done = subprocess.run(command, capture_output=True, text=True)
+
+    point = {name: Fraction(rng.getrandbits(100)) for name in "xy"}
+    values = [exact_value(first, point), exact_value(second, point)]
+    expected_code = 3 if None in values else int(values[0] != values[1])
+    assert done.returncode == expected_code, (first, second, done)
+    codes_seen.add(expected_code)
+    if expected_code == 1:
+        check_witness(done.stdout, [first, second])
+
+assert codes_seen == {0, 1, 3}
