@@ -16,8 +16,7 @@ pub type Outcome = discarded | agreed | mismatched
 pub type Verdict = different | probably_equal(error_bits: Int) | undefined | too_large
 
 // Bounds the chance, in units of 2^-126, that the next trial that counts agrees although the
-// expressions differ. Their difference's numerator isn't zero, so a trial agrees only
-// if:
+// expressions differ. Their difference's numerator isn't zero, so a trial agrees only if:
 // - the prime divides all of its coefficients. One of them has at most bits / 126 factors among the
 //   more than 2^119 primes, so that chance is at most 2 * bits / 2^126.
 // - the point is a root. By the Schwartz-Zippel lemma, that chance is at most degree / 2^126.
@@ -31,6 +30,7 @@ fn risk(extent: Extent) -> i128 {
 // Returns the largest b for which that chance is at most 2^-b, or 0 if there's none.
 fn bits_per_trial(extent: Extent) -> Int {
   claim result == 0 or (result > 0 and risk(extent) * pow2(result) <= 1 << 126)
+  claim risk(extent) * pow2(result + 1) > 1 << 126
 
   // An amount that was capped never leads to a bound.
   claim if extent.degree == huge or extent.bits == huge { result == 0 }
@@ -60,6 +60,7 @@ pub type Tally {
 
 pub fn Tally.new(extent: Extent, wanted_bits: ErrorBits) -> Tally {
   claim result.agreed == 0 and not result.has_mismatch
+  claim result.extent == extent and result.wanted_bits == wanted_bits
 
   Tally { extent, wanted_bits, trial_bits: bits_per_trial(extent) }
 }
@@ -67,6 +68,7 @@ pub fn Tally.new(extent: Extent, wanted_bits: ErrorBits) -> Tally {
 pub fn Tally.record(edit self, outcome: Outcome) {
   claim @agreed == old @agreed + if outcome is :agreed { 1 } else { 0 }
   claim @has_mismatch == (old @has_mismatch or outcome is :mismatched)
+  claim @extent == old @extent and @wanted_bits == old @wanted_bits
 
   match outcome {
     :discarded => {
