@@ -7,8 +7,7 @@
 import big { Nat }
 import ./formula { Formula, pop_operand }
 
-// An amount this large gives no bound on the chance of error, so this stands for any larger one
-// too.
+// An amount this large gives no bound on the chance of error, so it stands for any larger one.
 pub const huge: i128 = 1 << 122
 
 pub type Amount = i128 where 0 <= it <= huge

@@ -15,11 +15,13 @@ pub fn report(pair: Pair, comparison: Comparison) -> Text {
 }
 
 fn summary(check: Check) -> Text {
-  tally = check.tally
+  (agreed, discarded) = (check.tally.agreed, check.tally.discarded)
+  differed = Int(check.verdict() is :different)
+  extent = check.tally.extent
   """
     {headline(check.verdict())}
-    Trials: {tally.agreed} agreed, {Int(check.verdict() is :different)} differed, {tally.discarded} discarded for dividing by zero
-    Bounds on the difference: degree {amount(tally.extent.degree)}, coefficient bits {amount(tally.extent.bits)}
+    Trials: {agreed} agreed, {differed} differed, {discarded} discarded for dividing by zero
+    Bounds on the difference: degree {amount(extent.degree)}, coefficient bits {amount(extent.bits)}
 
     """
 }

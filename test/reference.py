@@ -15,8 +15,10 @@ def operand(depth):
     if depth > 0 and rng.random() < 0.4:
         base = f"({expression(depth - 1)})"
     else:
-        base = rng.choice(["x", "x", "y", "0", "1", "3", "0.25", "1.5e-3", str(rng.getrandbits(200))])
-    return rng.choice(["", "", "", "-", "+"]) + base + rng.choice(["", "", "", "^2", "^-1", "^-2^0"])
+        long_number = str(rng.getrandbits(200))
+        base = rng.choice(["x", "x", "y", "0", "1", "3", "0.25", "1.5e-3", long_number])
+    sign = rng.choice(["", "", "", "-", "+"])
+    return sign + base + rng.choice(["", "", "", "^2", "^-1", "^-2^0"])
 
 
 def expression(depth):
