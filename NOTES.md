@@ -12,3 +12,16 @@
 3. A trial that divides by zero is discarded, and never counts as agreement.
 4. Equality is never claimed as proven.
 5. The chance of error is never understated, and is at most what I asked for.
+
+## Other rules
+- The exit code follows the whole formulas alone, whatever their parts do.
+- A division by zero discards the trial only for the formula or parts that depend on it.
+- A part is compared with its namesake. If it has none, it's compared with the other formula's
+  earliest part that had the same value in an extra trial, which doesn't count toward any bound.
+- Each chance of error is for its own line of the report, and not for all of them together.
+- A name that's a part in one formula and a variable in the other is refused. The formulas' own
+  names needn't match.
+- Names are compared byte for byte. The report lists variables that only one formula has.
+- An exponent may be written out at any length, but one whose arithmetic needs numbers of more than
+  about a million bits is refused, since a tower of powers would use up all memory.
+- `replay` refuses a report that has no witness, or whose witness lacks one of the variables.
