@@ -1,10 +1,10 @@
 // Random 127-bit primes, and random numbers below them.
 import u128
-import ./field { Field, Modulus, Natural, Residue, modulus_floor }
+import ./field { Field, Modulus, Natural, modulus_floor }
 
-// A composite number passes a round with a chance of at most 1/4, and fewer than 2^6 composites are
-// drawn for each prime. So `random_prime` returns a composite with a chance below 2^-126, which the
-// bound on the chance of error allows for.
+// Bounds the chance, in units of 2^-126, that `random_prime` returns a composite number.
+pub const composite_risk = 1
+
 const miller_rabin_rounds = 66
 
 const small_primes_product: u64 = 3 * 5 * 7 * 11 * 13 * 17 * 19 * 23 * 29 * 31 * 37 * 41 * 43 * 47
@@ -28,6 +28,8 @@ pub fn random_below(modulus: Modulus) -> Natural {
 
 // Every 127-bit prime is equally likely, so no formula can be written to suit the primes.
 pub fn random_prime() -> Modulus {
+  claim last is_probable_prime(result) returned true
+
   loop {
     candidate = random_127_bits() | modulus_floor | 1
     if is_probable_prime(candidate) { return candidate }
@@ -35,11 +37,26 @@ pub fn random_prime() -> Modulus {
 }
 
 pub fn is_probable_prime(candidate: Modulus) -> Bool {
+  // A composite number passes a round with a chance of at most 1/4, and on average fewer than 64
+  // are drawn for each prime. So a number has to pass this many rounds for `composite_risk` to
+  // hold.
+  claim if result {
+    64 << 126 <= composite_risk << (2 * shows_composite.calls.size)
+  }
+
+  claim if result { shows_composite never returned true }
+
+  // A base is drawn for each round.
+  claim before shows_composite(_, _) { random_base.calls.size == shows_composite.calls.size + 1 }
+  claim before shows_composite(tested, base) {
+    tested.modulus == candidate and last random_base(candidate) returned drawn and drawn == base
+  }
+
   if small_primes_product.gcd(u64(candidate % small_primes_product)) != 1 { return false }
 
   field = Field(candidate)
   for _ in 0..miller_rabin_rounds {
-    if shows_composite(field, field.residue(random_base(candidate))) { return false }
+    if shows_composite(field, random_base(candidate)) { return false }
   }
 
   true
@@ -53,9 +70,9 @@ fn random_base(modulus: Modulus) -> Natural {
 }
 
 // One round of the Miller-Rabin test.
-fn shows_composite(field: Field, base: Residue) -> Bool {
+fn shows_composite(field: Field, base: Natural) -> Bool {
   twos = u128.wrap(field.modulus - 1).trailing_zeros()
-  var power = field.power(base, (field.modulus - 1) >> twos)
+  var power = field.power(field.residue(base), (field.modulus - 1) >> twos)
   if power == field.one { return false }
 
   for _ in 0..twos {

@@ -37,3 +37,25 @@ test "each bit of a random number is set about half of the time" {
     expect 400 < numbers.count(number => ((number >> bit) & 1) == 1) < 600
   }
 }
+
+// Makes each random number 1, a base that any modulus passes, until it switches to 2. A number
+// takes three draws, and the last has its lowest bits.
+type MisleadingBases { count: Int, draws: Int = 0 }
+
+MisleadingBases is Random {
+  fn below(edit self, _n: Int) -> Int {
+    @draws += 1
+    if @draws % 3 != 0 { 0 } else if @draws <= 3 * @count { 1 } else { 2 }
+  }
+
+  forward bytes
+}
+
+test "a composite number is accepted only if 66 bases in a row mislead" {
+  composite: Modulus = i128((1 << 61) - 1) * ((1 << 65) + 131)
+  with Random = MisleadingBases { count: each(0, 6, 65) } {
+    expect not is_probable_prime(composite)
+  }
+
+  with Random = MisleadingBases { count: 66 } { expect is_probable_prime(composite) }
+}

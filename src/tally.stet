@@ -1,5 +1,6 @@
 // Chooses the number of trials for a pair of expressions, and turns their outcomes into a verdict.
 import ./bounds { Extent, huge }
+import ./primes { composite_risk }
 
 // The user asks for a chance of error of at most 2^-bits.
 pub type ErrorBits = u32 where it >= 1, "has to be at least 1"
@@ -20,11 +21,11 @@ pub type Verdict = different | probably_equal(error_bits: Int) | undefined | too
 // - the prime divides all of its coefficients. One of them has at most bits / 126 factors among the
 //   more than 2^119 primes, so that chance is at most 2 * bits / 2^126.
 // - the point is a root. By the Schwartz-Zippel lemma, that chance is at most degree / 2^126.
-// - the modulus isn't prime after all, for which the chance is at most 1 / 2^126.
+// - the modulus isn't prime after all, for which the chance is at most composite_risk / 2^126.
 //
 // With discards, there are up to 8 tries for each trial that counts.
 fn risk(extent: Extent) -> i128 {
-  max_discards_in_a_row * (2 * extent.bits + extent.degree + 1)
+  max_discards_in_a_row * (2 * extent.bits + extent.degree + composite_risk)
 }
 
 // Returns the largest b for which that chance is at most 2^-b, or 0 if there's none.
