@@ -1,6 +1,6 @@
 import big { Integer }
 import random
-import ./model { Tree }
+import ./model { Chain, Tree }
 import ./parser { parse }
 
 fn extent_of(first: Str, second: Str = "0") -> Extent {
@@ -74,22 +74,27 @@ fn Expanded.flipped(self, edit divisors: List<Polynomial>) -> Expanded {
   Expanded { numerator, denominator: Map.of_pairs([(divisors.size - 1, 1)]) }
 }
 
-fn expand(tree: Tree, edit divisors: List<Polynomial>) -> Expanded {
+fn expand(
+  tree: Tree,
+  edit divisors: List<Polynomial>,
+  parts: Map<Text, Expanded> = Map(),
+) -> Expanded {
   match tree {
     :number(number) => Expanded { numerator: Map.of_pairs([((0, 0), number)]) }
+    :variable(name) if parts.has(name) => parts[name]
     :variable(name) => Expanded {
       numerator: if name == "x" { term(1, x: 1) } else { term(1, y: 1) },
     }
-    :negation(a) => expand(a, edit divisors).times(Expanded { numerator: term(-1) })
+    :negation(a) => expand(a, edit divisors, parts).times(Expanded { numerator: term(-1) })
     :sum(a, b) => {
-      (left, right) = (expand(a, edit divisors), expand(b, edit divisors))
+      (left, right) = (expand(a, edit divisors, parts), expand(b, edit divisors, parts))
       left.plus(right, divisors)
     }
-    :difference(a, b) => expand(:sum(a, :negation(b)), edit divisors)
-    :product(a, b) => expand(a, edit divisors).times(expand(b, edit divisors))
-    :quotient(a, b) => expand(:product(a, :power(b, -1)), edit divisors)
+    :difference(a, b) => expand(:sum(a, :negation(b)), edit divisors, parts)
+    :product(a, b) => expand(a, edit divisors, parts).times(expand(b, edit divisors, parts))
+    :quotient(a, b) => expand(:product(a, :power(b, -1)), edit divisors, parts)
     :power(a, exponent) => {
-      var base = expand(a, edit divisors), total = Expanded { numerator: term(1) }
+      var base = expand(a, edit divisors, parts), total = Expanded { numerator: term(1) }
       if exponent < 0 { base = base.flipped(edit divisors) }
       for _ in 0..exponent.abs() { total = total.times(base) }
       total
@@ -122,4 +127,31 @@ test "so is a formula whose terms share the divisors of named parts" (seed: u64)
   expanded = u.times(u).plus(u.times(v), divisors).plus(u, divisors).plus(v, divisors)
   source = "u = {a.source()} / {b.source()}; v = 1 / {a.source()}; u^2 + u*v + u + v"
   expect_within(expanded.numerator, extent_of(source))
+}
+
+fn expand_chain(chain: Chain, edit divisors: List<Polynomial>) -> List<Expanded> {
+  var parts = Map<Text, Expanded>()
+  for name, tree in chain { parts[name] = expand(tree, edit divisors, parts) }
+  parts.values()
+}
+
+test "so is each pair of parts, in chains that divide by their earlier parts" (seed: u64) {
+  var rng = random.new(seed), divisors = List<Polynomial>()
+  chains = [model.random_chain(edit rng, 5), model.random_chain(edit rng, 2)]
+  measured = chains.map(chain => measure(parse(model.chain_source(chain))).parts)
+  expanded = chains.map(chain => expand_chain(chain, edit divisors))
+  for i, first in expanded[0] {
+    for j, second in expanded[1] {
+      gap = first.plus(second.times(Expanded { numerator: term(-1) }), divisors)
+      expect_within(gap.numerator, difference(measured[0][i], measured[1][j]))
+    }
+  }
+}
+
+test "each step of Newton's method doubles the degree" {
+  var source = "a0 = x\n"
+  for i in 0..60 {
+    source.add("a{i + 1} = (a{i} + 3/a{i}) / 2\n")
+    expect extent_of(source).degree >= 2 << i
+  }
 }

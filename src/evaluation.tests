@@ -23,6 +23,21 @@ test "values match exact fractions, and are missing just where those are" (seed:
   }
 }
 
+test "so do the values of parts that divide by earlier parts" (seed: u64) {
+  var rng = random.new(seed)
+  chain = model.random_chain(edit rng, 6)
+  (x, y) = (rng.below(4), rng.below(1 << 62))
+  point = Point { prime, variables: Map.of_pairs([("x", x), ("y", y)]) }
+  numbers = evaluate(parse(model.chain_source(chain)), point).part_numbers(Field(prime))
+  at: Map<Text, Integer> = Map.of_pairs([("x", Integer.from_int(x)), ("y", Integer.from_int(y))])
+  for index, part in model.exact_parts(chain, at) {
+    match part {
+      some(exact) => expect numbers[index] is some(number) and exact.is_congruent(number, prime)
+      none => expect numbers[index] is none
+    }
+  }
+}
+
 test "constants of every length are read exactly" {
   for length in 1..80 {
     expect value_at("9".repeat(length) + " + 1", 0) == value_at("1" + " * 10".repeat(length), 0)

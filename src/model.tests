@@ -73,20 +73,61 @@ pub fn Ratio.is_congruent(self, number: i128, prime: i128) -> Bool {
 }
 
 // Returns none after a division by zero.
-pub fn Tree.exact_value(self, at: Map<Text, Integer>) -> Ratio? {
+pub fn Tree.exact_value(self, at: Map<Text, Integer>) -> Ratio? { @value_given(as_ratios(at)) }
+
+fn as_ratios(at: Map<Text, Integer>) -> Map<Text, Ratio?> {
+  Map.of_pairs(at.map((name, top) => (name, some(Ratio { top }))))
+}
+
+fn Tree.value_given(self, known: Map<Text, Ratio?>) -> Ratio? {
   match self {
     :number(number) => Ratio { top: number }
-    :variable(name) => Ratio { top: at[name] }
-    :negation(a) => (try a.exact_value(at)).negated()
-    :sum(a, b) => (try a.exact_value(at)).plus(try b.exact_value(at))
-    :difference(a, b) => (try a.exact_value(at)).plus((try b.exact_value(at)).negated())
-    :product(a, b) => (try a.exact_value(at)).times(try b.exact_value(at))
-    :quotient(a, b) => (try a.exact_value(at)).times(try (try b.exact_value(at)).flipped())
+    :variable(name) => known[name]
+    :negation(a) => (try a.value_given(known)).negated()
+    :sum(a, b) => (try a.value_given(known)).plus(try b.value_given(known))
+    :difference(a, b) => (try a.value_given(known)).plus((try b.value_given(known)).negated())
+    :product(a, b) => (try a.value_given(known)).times(try b.value_given(known))
+    :quotient(a, b) => (try a.value_given(known)).times(try (try b.value_given(known)).flipped())
     :power(a, exponent) => {
-      base = try a.exact_value(at)
+      base = try a.value_given(known)
       var product = Ratio { top: Integer.from_int(1) }
       for _ in 0..exponent.abs() { product = product.times(base) }
       if exponent < 0 { product.flipped() } else { product }
     }
   }
+}
+
+// A series of named parts, each of which may use the earlier ones as if they were variables.
+pub type Chain = Map<Text, Tree>
+
+// Each part uses the one before it, and most divide by an earlier one.
+pub fn random_chain(edit rng: Rng, length: Int) -> Chain {
+  var chain: Chain = Map.of_pairs([("u0", random_tree(edit rng, 2))])
+  for index in 1..length {
+    previous = Tree.variable("u{index - 1}")
+    earlier = Tree.variable("u{rng.below(index)}")
+    other = random_tree(edit rng, rng.below(2))
+    chain["u{index}"] = match rng.below(7) {
+      0 => :sum(previous, earlier)
+      1 => :product(previous, earlier)
+      2 => :sum(previous, :quotient(other, earlier))
+      3 => :difference(earlier, :quotient(other, previous))
+      4 => :quotient(earlier, :sum(previous, other))
+      5 => :sum(previous, :quotient(previous, other))
+      else => :sum(previous, :power(earlier, rng.between(-2, 3)))
+    }
+  }
+
+  chain
+}
+
+// The formula itself is the last part.
+pub fn chain_source(chain: Chain) -> Text {
+  chain.map((name, tree) => "{name} = {tree.source()}; ").join("") + "u{chain.size - 1}"
+}
+
+pub fn exact_parts(chain: Chain, at: Map<Text, Integer>) -> List<Ratio?> {
+  var known = as_ratios(at)
+  for name, tree in chain { known[name] = tree.value_given(known) }
+  chain.map((name, _) => known[name])
 }
