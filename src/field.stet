@@ -1,6 +1,12 @@
 // Arithmetic modulo an odd 127-bit number, in Montgomery form, so that a product needs no division.
 import u128 { U128, mul_wide }
 import big/limbs
+import ./divisibility {
+  combination, congruent_products, divides, exact_multiple, scaled_multiple, small_multiple,
+  transitive,
+}
+
+part proofs/field
 
 pub const modulus_floor: i128 = 1 << 126
 
@@ -20,8 +26,26 @@ pub type Field {
   scale: Residue,        // The number 2^128.
   clearing_factor: u64,  // -1 / modulus, modulo 2^64.
 }
+  claim 0 <= @one.scaled < @modulus and divides(@modulus, @one.scaled - (1 << 128))
+  claim 0 <= @scale.scaled < @modulus
+    and divides(@modulus, @scale.scaled - @one.scaled * (1 << 128))
+  claim ((@modulus % (1 << 64)) * @clearing_factor + 1) % (1 << 64) == 0
+
+pub spec fn Field.holds(self, a: Residue) -> Bool { 0 <= a.scaled < @modulus }
+
+// One of the whole numbers that a residue stands for.
+pub spec fn Field.value(self, a: Residue) -> Int {
+  opaque
+  a.scaled * halved(@modulus, 128)
+}
+
+pub spec fn Field.stands_for(self, a: Residue, number: Int) -> Bool {
+  @holds(a) and divides(@modulus, @value(a) - number)
+}
 
 pub fn Field.new(modulus: Modulus) -> Field {
+  claim result.modulus == modulus
+
   one = times_scale(1, modulus)
   Field {
     modulus,
@@ -32,50 +56,129 @@ pub fn Field.new(modulus: Modulus) -> Field {
 }
 
 fn times_scale(number: i128, modulus: Modulus) -> i128 {
+  proved require 0 <= number < modulus
+  claim 0 <= result < modulus and divides(modulus, result - number * (1 << 128))
+
   var doubled = number
-  for _ in 0..128 { doubled = add_modulo(doubled, doubled, modulus) }
+  proof exact_multiple(modulus, 0, 0)
+  for count in 0..128 {
+    invariant 0 <= doubled < modulus and divides(modulus, doubled - number * pow2(count))
+
+    spec half = doubled
+    doubled = add_modulo(doubled, doubled, modulus)
+    prove pow2(count + 1) == 2 * pow2(count)
+    proof combination(
+      modulus,
+      doubled - number * pow2(count + 1),
+      doubled - 2 * half,
+      1,
+      half - number * pow2(count),
+      2,
+    )
+  }
+
+  prove pow2(128) == 1 << 128 by { pow2_is_shift(128) }
   doubled
 }
 
 // Adds the modulus to a negative number. A branch here would be mispredicted half of the time.
-fn lift(number: i128, modulus: Modulus) -> i128 { number +% (modulus & (number >> 127)) }
+fn lift(number: i128, modulus: Modulus) -> i128 {
+  claim result == if number < 0 { number + modulus } else { number }
+
+  number +% (modulus & (number >> 127))
+}
 
 // The sum may need all 128 bits, but it fits again once the modulus is subtracted.
-fn add_modulo(a: i128, b: i128, modulus: Modulus) -> i128 { lift(a +% b -% modulus, modulus) }
+fn add_modulo(a: i128, b: i128, modulus: Modulus) -> i128 {
+  claim if 0 <= a < modulus and 0 <= b < modulus {
+    0 <= result < modulus and divides(modulus, result - a - b)
+  } by {
+    exact_multiple(modulus, result - a - b, if a + b < modulus { 0 } else { -1 })
+  }
+
+  lift(a +% b -% modulus, modulus)
+}
 
 pub fn Field.residue(self, number: Natural) -> Residue {
+  claim @stands_for(result, number) by { entering(self, number, result) }
+
   @multiply(Residue { scaled: number }, @scale)
 }
 
 // Returns the number from 0 to modulus - 1 that a residue stands for.
-pub fn Field.number(self, a: Residue) -> Natural { @multiply(a, Residue { scaled: 1 }).scaled }
+pub fn Field.number(self, a: Residue) -> Natural {
+  claim if @holds(a) { result < @modulus and @stands_for(a, result) } by {
+    leaving(self, a, result)
+  }
+
+  @multiply(a, Residue { scaled: 1 }).scaled
+}
 
 pub fn Field.add(self, a: Residue, b: Residue) -> Residue {
+  claim if @holds(a) and @holds(b) { @stands_for(result, @value(a) + @value(b)) } by {
+    scaled_sum(self, a, b, result)
+  }
+
   Residue { scaled: add_modulo(a.scaled, b.scaled, @modulus) }
 }
 
-pub fn Field.negate(self, a: Residue) -> Residue { Residue { scaled: lift(-a.scaled, @modulus) } }
+pub fn Field.negate(self, a: Residue) -> Residue {
+  claim if @holds(a) { @stands_for(result, -@value(a)) } by { scaled_negation(self, a, result) }
+
+  Residue { scaled: lift(-a.scaled, @modulus) }
+}
 
 // Only b has to be reduced, which `residue` relies on.
 pub inline fn Field.multiply(self, a: Residue, b: Residue) -> Residue {
+  claim if a.scaled >= 0 and @holds(b) { @stands_for(result, @value(a) * @value(b)) }
+
   words = u128.wrap(a.scaled)
   factor = u128.wrap(b.scaled)
-  total = @add_row(@add_row(u128.zero, words.low, factor), words.high, factor)
-  Residue { scaled: lift(total.wrap_to_i128() -% @modulus, @modulus) }
+  row = @add_row(u128.zero, words.low, factor)
+  total = @add_row(row, words.high, factor)
+  product = Residue { scaled: lift(total.wrap_to_i128() -% @modulus, @modulus) }
+  proof if a.scaled >= 0 and @holds(b) {
+    prove factor.value() == b.scaled and words.value() == a.scaled
+    two_rows(@modulus, words, b.scaled, row.value(), total.value(), product.scaled)
+    montgomery_product(self, a, b, product)
+  }
+
+  product
 }
 
 // Returns (total + word * factor) / 2^64, after adding the multiple of the modulus that makes the
 // division exact. The total stays below twice the modulus, so with 127 bits it needs no third word.
 inline fn Field.add_row(self, total: U128, word: u64, factor: U128) -> U128 {
+  claim if total.value() < 2 * @modulus and factor.value() < @modulus {
+    result.value() < 2 * @modulus
+      and divides(@modulus, result.value() * (1 << 64) - total.value() - word * factor.value())
+  }
+
   modulus = u128.wrap(@modulus)
   low = multiply_add(word, factor.low, total.low)
   high = multiply_add(word, factor.high, total.high).wrapping_add(U128 { low: low.high })
   multiple = low.low *% @clearing_factor
   carry = multiply_add(multiple, modulus.low, low.low).high
-  high.wrapping_add(multiply_add(multiple, modulus.high, carry))
+  sum = high.wrapping_add(multiply_add(multiple, modulus.high, carry))
+  proof if total.value() < 2 * @modulus and factor.value() < @modulus {
+    prove modulus.value() == @modulus and modulus.low == @modulus % (1 << 64)
+    clears_low_word(low.low, @clearing_factor, modulus.low, multiple)
+    prove carry * (1 << 64) == multiple * modulus.low + low.low
+    prove high.value() == word * factor.high + total.high + low.high
+    exact = high.value() + multiple * modulus.high + carry
+    prove exact * (1 << 64) == total.value() + word * factor.value() + multiple * modulus.value()
+    row_fits(@modulus, total.value(), word, factor.value(), multiple, exact)
+    prove sum.value() == exact
+  }
+
+  sum
 }
 
-fn multiply_add(a: u64, b: u64, c: u64) -> U128 { mul_wide(a, b).wrapping_add(U128 { low: c }) }
+fn multiply_add(a: u64, b: u64, c: u64) -> U128 {
+  claim result.value() == a * b + c
+
+  mul_wide(a, b).wrapping_add(U128 { low: c })
+}
 
 pub fn Field.power(self, base: Residue, exponent: Natural) -> Residue {
   if exponent == 0 { return @one }
