@@ -1,4 +1,5 @@
 // Arithmetic modulo an odd 127-bit number, in Montgomery form, so that a product needs no division.
+import big { limbs_value }
 import u128 { U128, mul_wide }
 import big/limbs
 import ./divisibility {
@@ -41,6 +42,10 @@ pub spec fn Field.value(self, a: Residue) -> Int {
 
 pub spec fn Field.stands_for(self, a: Residue, number: Int) -> Bool {
   @holds(a) and divides(@modulus, @value(a) - number)
+}
+
+pub spec fn Field.is_inverse(self, inverse: Residue, a: Residue) -> Bool {
+  @holds(inverse) and divides(@modulus, @value(a) * @value(inverse) - 1)
 }
 
 pub fn Field.new(modulus: Modulus) -> Field {
@@ -181,10 +186,21 @@ fn multiply_add(a: u64, b: u64, c: u64) -> U128 {
 }
 
 pub fn Field.power(self, base: Residue, exponent: Natural) -> Residue {
+  claim if @holds(base) { @stands_for(result, @value(base).power(exponent)) }
+
+  proof first_powers(self, base)
   if exponent == 0 { return @one }
 
   var product = base
+  proof top_bit(exponent)
   for bit in reverse 0..u128.wrap(exponent).bit_width() - 1 {
+    invariant if @holds(base) { @is_power(product, base, exponent >> bit) }
+
+    proof next_bit(exponent, bit)
+    proof if @holds(base) {
+      square_and_multiply(self, product, base, exponent >> (bit + 1))
+    }
+
     product = @multiply(product, product)
     if ((exponent >> bit) & 1) == 1 { product = @multiply(product, base) }
   }
@@ -194,12 +210,32 @@ pub fn Field.power(self, base: Residue, exponent: Natural) -> Residue {
 
 // The exponent is in base 2^64, with its lowest word first.
 pub fn Field.long_power(self, base: Residue, exponent: [u64]) -> Residue {
+  claim if @holds(base) {
+    @stands_for(result, @value(base).power(limbs_value(exponent)))
+  }
+
   var product = @one
-  for word in reverse exponent {
+  spec var done = 0
+  proof first_powers(self, base)
+  for at, word in reverse exponent {
+    invariant done == limbs_value(exponent[at..])
+    invariant if @holds(base) { @is_power(product, base, done) }
+
+    spec higher = done
     for bit in reverse 0..64 {
+      invariant done >= 0 and done == higher * pow2(64 - bit) + (i128(word) >> bit)
+      invariant if @holds(base) { @is_power(product, base, done) }
+
+      proof next_bit(word, bit)
+      prove pow2(64 - bit) == 2 * pow2(63 - bit)
+      proof if @holds(base) { square_and_multiply(self, product, base, done) }
+      spec done = 2 * done + ((word >> bit) & 1)
       product = @multiply(product, product)
       if ((word >> bit) & 1) == 1 { product = @multiply(product, base) }
     }
+
+    prove pow2(64) == 1 << 64
+    prove exponent[at..][1..] == exponent[at + 1..]
   }
 
   product
@@ -207,25 +243,48 @@ pub fn Field.long_power(self, base: Residue, exponent: [u64]) -> Residue {
 
 pub fn Field.inverse(self, a: Residue) -> Residue {
   require a != zero
+  claim if @holds(a) { @is_inverse(result, a) }
 
   inverse = @power(a, @modulus - 2)
 
   // The prime test is only probable, and a wrong inverse could make equal formulas look different.
   if @multiply(a, inverse) != @one { panic("the modulus isn't prime") }
 
+  proof if @holds(a) { inverse_by_product(self, inverse, a) }
   inverse
 }
 
 // Inverts the product of all the numbers, and recovers each one's inverse with three products.
 pub fn Field.inverses(self, numbers: [Residue]) -> List<Residue> {
+  spec are_held = every number in numbers { @holds(number) }
+  claim result.size == numbers.size
+  claim if are_held {
+    every i, number in numbers { @is_inverse(result[i], number) }
+  }
+
   var inverses = List<Residue>(), product = @one
-  for number in numbers {
+  for at, number in numbers {
+    invariant inverses.size == at and product == @running_product(numbers, at)
+    invariant every i in 0..at { inverses[i] == @running_product(numbers, i) }
+    invariant if are_held {
+      @holds(product) and every earlier in inverses { @holds(earlier) }
+    }
+
     inverses.push(product)
     product = @multiply(product, number)
   }
 
   var inverse = @inverse(product)
   for index, number in reverse numbers {
+    invariant inverses.size == numbers.size
+    invariant every i in 0..index { inverses[i] == @running_product(numbers, i) }
+    invariant if are_held {
+      @is_inverse(inverse, @running_product(numbers, index))
+        and (every i in 0..index { @holds(inverses[i]) })
+        and (every i in index..numbers.size { @is_inverse(inverses[i], numbers[i]) })
+    }
+
+    proof if are_held { inverse_of_product(self, inverse, inverses[index], number) }
     inverses[index] = @multiply(inverses[index], inverse)
     inverse = @multiply(inverse, number)
   }

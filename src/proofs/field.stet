@@ -211,3 +211,95 @@ proof fn leaving(field: Field, a: Residue, number: i128) {
     field.value(a),
   )
 }
+
+pub proof fn own_value(field: Field, a: Residue) {
+  claim field.stands_for(a, field.value(a)) == field.holds(a)
+
+  exact_multiple(field.modulus, 0, 0)
+}
+
+pub proof fn product_of(field: Field, a: Residue, x: Int, b: Residue, y: Int) {
+  require field.stands_for(a, x), field.stands_for(b, y)
+  claim field.stands_for(field.multiply(a, b), x * y)
+
+  congruent_products(field.modulus, field.value(a), x, field.value(b), y)
+  transitive(
+    field.modulus,
+    field.value(field.multiply(a, b)),
+    field.value(a) * field.value(b),
+    x * y,
+  )
+}
+
+spec fn Field.is_power(self, a: Residue, base: Residue, exponent: Int) -> Bool {
+  @stands_for(a, @value(base).power(exponent))
+}
+
+proof fn first_powers(field: Field, base: Residue) {
+  claim field.is_power(field.one, base, 0)
+  claim if field.holds(base) { field.is_power(base, base, 1) }
+
+  constants(field)
+  own_value(field, base)
+}
+
+proof fn square_and_multiply(field: Field, a: Residue, base: Residue, n: Int) {
+  require n >= 0, field.holds(base), field.is_power(a, base, n)
+  claim field.is_power(field.multiply(a, a), base, 2 * n)
+  claim field.is_power(field.multiply(field.multiply(a, a), base), base, 2 * n + 1)
+
+  x = field.value(base)
+  own_value(field, base)
+  power_of_sum(x, n, n)
+  product_of(field, a, x.power(n), a, x.power(n))
+  product_of(field, field.multiply(a, a), x.power(2 * n), base, x)
+}
+
+proof fn top_bit(number: Natural) {
+  require number > 0
+  claim 1 <= u128.wrap(number).bit_width() <= 127
+  claim number >> (u128.wrap(number).bit_width() - 1) == 1
+}
+
+proof fn next_bit(number: Natural, bit: Int) {
+  require 0 <= bit < 127
+  claim number >> bit == 2 * (number >> (bit + 1)) + ((number >> bit) & 1)
+}
+
+spec fn Field.running_product(self, numbers: [Residue], count: Int) -> Residue {
+  decreases max(count, 0)
+
+  if 0 < count <= numbers.size {
+    @multiply(@running_product(numbers, count - 1), numbers[count - 1])
+  } else {
+    @one
+  }
+}
+
+proof fn inverse_by_product(field: Field, inverse: Residue, a: Residue) {
+  require field.holds(a), field.holds(inverse), field.multiply(a, inverse) == field.one
+  claim field.is_inverse(inverse, a)
+
+  constants(field)
+  equal_residues(
+    field,
+    field.multiply(a, inverse),
+    field.value(a) * field.value(inverse),
+    field.one,
+    1,
+  )
+}
+
+proof fn inverse_of_product(field: Field, inverse: Residue, a: Residue, b: Residue) {
+  require field.holds(a), field.holds(b), field.is_inverse(inverse, field.multiply(a, b))
+  claim field.is_inverse(field.multiply(a, inverse), b)
+  claim field.is_inverse(field.multiply(inverse, b), a)
+
+  (m, x, y, z) = (field.modulus, field.value(a), field.value(b), field.value(inverse))
+  xy = field.value(field.multiply(a, b))
+  xz = field.value(field.multiply(a, inverse))
+  zy = field.value(field.multiply(inverse, b))
+  combination(m, x * y * z - 1, xy * z - 1, 1, xy - x * y, -z)
+  combination(m, y * xz - 1, x * y * z - 1, 1, xz - x * z, y)
+  combination(m, x * zy - 1, x * y * z - 1, 1, zy - z * y, x)
+}
