@@ -50,3 +50,111 @@ pub proof fn small_multiple(m: Int, number: Int) {
 
   unfold divides(m, number)
 }
+
+pub spec fn is_prime(number: Int) -> Bool {
+  opaque
+
+  claim if result { number > 1 }
+
+  number > 1 and every factor in 2..number { number % factor != 0 }
+}
+
+// Euclid's lemma.
+pub proof fn prime_divides_product(p: Int, a: Int, b: Int) {
+  require is_prime(p)
+  claim divides(p, a * b) == (divides(p, a) or divides(p, b))
+
+  if divides(p, a) { scaled_multiple(p, a * b, a, b) }
+  if divides(p, b) { scaled_multiple(p, a * b, b, a) }
+  if divides(p, a * b) and not divides(p, a) {
+    unfold divides(p, a)
+    exact_multiple(p, p, 1)
+    prove a % p == a - a / p * p
+    combination(p, a % p * b, a * b, 1, p, -(a / p) * b)
+    scaled_multiple(p, -(a % p) * b, a % p * b, -1)
+    cancel_small_factor(p, if a % p > 0 { a % p } else { -(a % p) }, b)
+  }
+}
+
+proof fn cancel_small_factor(p: Int, a: Int, b: Int) {
+  require is_prime(p), 0 < a < p, divides(p, a * b)
+  decreases a
+  claim divides(p, b)
+
+  if a > 1 {
+    prove p % a != 0 by { unfold is_prime(p) }
+    exact_multiple(p, p, 1)
+    prove p % a == p - p / a * a
+    combination(p, p % a * b, p, b, a * b, -(p / a))
+    cancel_small_factor(p, p % a, b)
+  }
+}
+
+// Whether a/b and c/d are both defined modulo p, and are the same there.
+pub spec fn same_ratio(p: Int, a: Int, b: Int, c: Int, d: Int) -> Bool {
+  not divides(p, b) and not divides(p, d) and divides(p, a * d - c * b)
+}
+
+// A fraction can be replaced by the same ratio when it's compared with x/y.
+pub proof fn substitute_ratio(p: Int, a: Int, b: Int, c: Int, d: Int, x: Int, y: Int) {
+  require is_prime(p), same_ratio(p, a, b, c, d)
+  claim divides(p, a * y - x * b) == divides(p, c * y - x * d)
+  claim divides(p, x * b - a * y) == divides(p, x * d - c * y)
+
+  (first, second) = (a * y - x * b, c * y - x * d)
+  prime_divides_product(p, first, d)
+  prime_divides_product(p, second, b)
+  if divides(p, first) { combination(p, second * b, first, d, a * d - c * b, -y) }
+  if divides(p, second) { combination(p, first * d, second, b, a * d - c * b, y) }
+  symmetric(p, a * y, x * b)
+  symmetric(p, c * y, x * d)
+}
+
+pub proof fn symmetric(m: Int, a: Int, b: Int) {
+  claim divides(m, a - b) == divides(m, b - a)
+
+  if divides(m, a - b) { scaled_multiple(m, b - a, a - b, -1) }
+  if divides(m, b - a) { scaled_multiple(m, a - b, b - a, -1) }
+}
+
+pub proof fn congruent_ratio(p: Int, a: Int, b: Int, c: Int, d: Int) {
+  require divides(p, a - c), divides(p, b - d), not divides(p, d)
+  claim same_ratio(p, a, b, c, d)
+
+  if divides(p, b) { combination(p, d, b, 1, b - d, -1) }
+  combination(p, a * d - c * b, a - c, d, b - d, -c)
+}
+
+pub proof fn ratio_power(p: Int, a: Int, b: Int, c: Int, d: Int, n: Int) {
+  require is_prime(p), same_ratio(p, a, b, c, d), n >= 0
+  decreases n
+  claim same_ratio(p, a.power(n), b.power(n), c.power(n), d.power(n))
+
+  small_multiple(p, 0)
+  small_multiple(p, 1)
+  if n > 0 {
+    ratio_power(p, a, b, c, d, n - 1)
+    prime_divides_product(p, b, b.power(n - 1))
+    prime_divides_product(p, d, d.power(n - 1))
+    congruent_products(
+      p,
+      a * d,
+      c * b,
+      a.power(n - 1) * d.power(n - 1),
+      c.power(n - 1) * b.power(n - 1),
+    )
+    prove a.power(n) * d.power(n) == a * d * (a.power(n - 1) * d.power(n - 1))
+    prove c.power(n) * b.power(n) == c * b * (c.power(n - 1) * b.power(n - 1))
+  }
+}
+
+pub proof fn power_of_one(m: Int, a: Int, n: Int) {
+  require m > 0, divides(m, a - 1), n >= 0
+  decreases n
+  claim divides(m, a - a.power(n))
+
+  if n > 0 {
+    power_of_one(m, a, n - 1)
+    combination(m, a - a.power(n), a - a.power(n - 1), 1, a - 1, -a.power(n - 1))
+  }
+}

@@ -1,6 +1,15 @@
 // Evaluates a formula at one point, modulo a prime.
-import ./field { Field, Modulus, Natural, Residue, zero }
+import ./divisibility {
+  combination, congruent_ratio, divides, is_prime, power_of_one, prime_divides_product, ratio_power,
+  same_ratio, scaled_multiple, small_multiple, substitute_ratio,
+}
+import ./field {
+  Field, Modulus, Natural, Residue, constants, equal_residues, own_value, sum_of, zero,
+}
 import ./formula { Formula, pop_operand }
+import ./meaning { Fraction }
+
+part proofs/evaluation
 
 pub data Point { prime: Modulus, variables: Map<Text, Natural> }
 
@@ -13,6 +22,21 @@ pub data Values { whole: Value?, parts: List<Value?> }
 
 const chunk_digits = 18
 const chunk_base = 10.pow(chunk_digits)
+
+// Whether the value is this fraction modulo the prime, and is none just if that divided by zero
+// there.
+pub spec fn represents(field: Field, value: Value?, exact: Fraction) -> Bool {
+  opaque
+
+  claim if result { (value is none) == divides(field.modulus, exact.divisors) }
+
+  a = value else return divides(field.modulus, exact.divisors)
+  (top, bottom) = (field.value(a.numerator), field.value(a.denominator))
+  not divides(field.modulus, exact.divisors)
+    and field.holds(a.numerator)
+    and field.holds(a.denominator)
+    and same_ratio(field.modulus, top, bottom, exact.top, exact.bottom)
+}
 
 pub fn Value.equals(self, other: Value, field: Field) -> Bool {
   field.multiply(@numerator, other.denominator) == field.multiply(other.numerator, @denominator)

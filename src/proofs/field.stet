@@ -303,3 +303,12 @@ proof fn inverse_of_product(field: Field, inverse: Residue, a: Residue, b: Resid
   combination(m, y * xz - 1, x * y * z - 1, 1, xz - x * z, y)
   combination(m, x * zy - 1, x * y * z - 1, 1, zy - z * y, x)
 }
+
+pub proof fn sum_of(field: Field, a: Residue, x: Int, b: Residue, y: Int) {
+  require field.stands_for(a, x), field.stands_for(b, y)
+  claim field.stands_for(field.add(a, b), x + y)
+
+  sum = field.value(a) + field.value(b)
+  combination(field.modulus, sum - (x + y), field.value(a) - x, 1, field.value(b) - y, 1)
+  transitive(field.modulus, field.value(field.add(a, b)), sum, x + y)
+}
