@@ -4,10 +4,12 @@ import ./divisibility {
   same_ratio, scaled_multiple, small_multiple, substitute_ratio,
 }
 import ./field {
-  Field, Modulus, Natural, Residue, constants, equal_residues, own_value, sum_of, zero,
+  Field, Modulus, Natural, Residue, constants, equal_residues, own_value, product_of, sum_of, zero,
 }
 import ./formula { Formula, pop_operand }
-import ./meaning { Fraction }
+import ./meaning {
+  Fraction, constant_of, fraction_at, kept_by, part_value, stack_after, step_value, whole_value,
+}
 
 part proofs/evaluation
 
@@ -38,6 +40,13 @@ pub spec fn represents(field: Field, value: Value?, exact: Fraction) -> Bool {
     and same_ratio(field.modulus, top, bottom, exact.top, exact.bottom)
 }
 
+pub spec fn Values.are_exact(self, formula: Formula, point: Point) -> Bool {
+  field = Field(point.prime)
+  represents(field, @whole, whole_value(formula, point.variables)) and every i, part in @parts {
+    represents(field, part, part_value(formula, point.variables, i))
+  }
+}
+
 pub fn Value.equals(self, other: Value, field: Field) -> Bool {
   field.multiply(@numerator, other.denominator) == field.multiply(other.numerator, @denominator)
 }
@@ -57,10 +66,17 @@ pub fn Values.part_numbers(self, field: Field) -> List<Natural?> {
 
 // The point needs a value for each of the formula's variables.
 pub fn evaluate(formula: Formula, point: Point) -> Values {
+  claim if is_prime(point.prime) { result.are_exact(formula, point) }
+
   field = Field(point.prime)
   variables = formula.variables.map(name => field.residue(point.variables[name]))
   var stack = List<Value?>()
-  for step in formula.steps {
+  for done, step in formula.steps {
+    spec exact = stack_after(formula, point.variables, done)
+
+    invariant if is_prime(field.modulus) { all_represent(field, stack, exact) }
+
+    spec operands = stack
     value: Value? = match step {
       :number(number) => over_one(field, field.residue(number))
       :long_number(index) => over_one(field, reduce_digits(field, formula.long_numbers[index]))
@@ -77,6 +93,24 @@ pub fn evaluate(formula: Formula, point: Point) -> Values {
       }
     }
 
+    prove if is_prime(field.modulus) {
+      represents(field, value, step_value(formula, point.variables, step, exact))
+    } by {
+      operations_are_exact(field, operands, exact)
+      if step is :number(_) | :long_number(_) | :variable(_) and value is some(whole) {
+        whole_is_exact(
+          field,
+          whole.numerator,
+          step_value(formula, point.variables, step, exact).top,
+        )
+      } else if step is :power(_) | :long_power(_) {
+        last = exact.size - 1
+        power_is_exact(field, operands[last], exact[last], constant_of(formula, step), value)
+      }
+    }
+
+    prove stack == operands[..kept_by(step, operands.size)]
+    proof if is_prime(field.modulus) { pushing(field, operands, value, formula, point, done) }
     stack.push(value)
   }
 
@@ -90,10 +124,20 @@ fn over_one(field: Field, numerator: Residue) -> Value {
 
 // Horner's rule takes linear time, where converting the digits to a big integer wouldn't.
 fn reduce_digits(field: Field, digits: [u8]) -> Residue {
+  claim field.stands_for(result, value_of_digits(digits, 10))
+
   base = field.residue(chunk_base)
   head = (digits.size - 1) % chunk_digits + 1
   var total = reduce_chunk(field, digits[..head])
+  spec var end = head
   for chunk in digits[head..].chunks(chunk_digits) {
+    invariant 0 <= end <= digits.size and (digits.size - end) % chunk_digits == 0
+    invariant _rest == digits[end..].chunks(chunk_digits)
+    invariant field.stands_for(total, value_of_digits(digits[..end], 10))
+
+    prove chunk.size == chunk_digits and digits[..end] + chunk == digits[..end + chunk_digits]
+    proof next_chunk(field, total, digits[..end], reduce_chunk(field, chunk), chunk)
+    spec end += chunk_digits
     total = field.add(field.multiply(total, base), reduce_chunk(field, chunk))
   }
 
@@ -101,6 +145,8 @@ fn reduce_digits(field: Field, digits: [u8]) -> Residue {
 }
 
 fn reduce_chunk(field: Field, digits: [u8]) -> Residue {
+  claim field.stands_for(result, value_of_digits(digits, 10))
+
   field.residue(digits.parse_digits(10) else panic("a long number has only digits"))
 }
 

@@ -161,3 +161,102 @@ pub proof fn equals_is_exact(field: Field, a: Value, x: Fraction, b: Value, y: F
   substitute_ratio(field.modulus, n, d, x.top, x.bottom, m, e)
   substitute_ratio(field.modulus, m, e, y.top, y.bottom, x.top, x.bottom)
 }
+
+// A value's `number` is the fraction's remainder modulo the prime.
+pub proof fn number_is_exact(field: Field, a: Value, x: Fraction, number: Natural) {
+  require is_prime(field.modulus), represents(field, a, x), a.number(field) == number
+  claim number < field.modulus and same_ratio(field.modulus, number, 1, x.top, x.bottom)
+
+  unfold represents(field, a, x)
+  (p, n, d) = (field.modulus, a.top(field), a.bottom(field))
+  constants(field)
+  small_multiple(p, 1)
+  if a.denominator == field.one {
+    combination(p, number * d - n * 1, d - 1, number, n - number, -1)
+  } else {
+    inverse = field.inverse(a.denominator)
+    quotient = field.value(field.multiply(a.numerator, inverse))
+    i = field.value(inverse)
+    combination(p, number - n * i, quotient - n * i, 1, quotient - number, -1)
+    combination(p, number * d - n * 1, number - n * i, d, d * i - 1, n)
+  }
+
+  substitute_ratio(p, n, d, x.top, x.bottom, number, 1)
+}
+
+spec fn all_represent(field: Field, stack: [Value?], exact: [Fraction]) -> Bool {
+  stack.size == exact.size and every i, value in stack { represents(field, value, exact[i]) }
+}
+
+proof fn operations_are_exact(field: Field, stack: [Value?], exact: [Fraction]) {
+  spec last = stack.size - 1
+
+  require is_prime(field.modulus), all_represent(field, stack, exact)
+
+  claim if last >= 0 {
+    represents(field, negate(field, stack[last]), exact[last].negated())
+      and represents(field, reciprocal(stack[last]), exact[last].flipped())
+  }
+
+  claim if last >= 1 {
+    (a, x, b, y) = (stack[last], exact[last], stack[last - 1], exact[last - 1])
+    represents(field, add(field, a, b), x.plus(y))
+      and represents(field, multiply(field, a, b), x.times(y))
+  }
+
+  if last >= 0 {
+    negate_is_exact(field, stack[last], exact[last])
+    reciprocal_is_exact(field, stack[last], exact[last])
+  }
+
+  if last >= 1 {
+    add_is_exact(field, stack[last], exact[last], stack[last - 1], exact[last - 1])
+    multiply_is_exact(field, stack[last], exact[last], stack[last - 1], exact[last - 1])
+  }
+}
+
+proof fn pushing(
+  field: Field,
+  stack: [Value?],
+  value: Value?,
+  formula: Formula,
+  point: Point,
+  done: Int,
+) {
+  spec exact = stack_after(formula, point.variables, done)
+
+  require 0 <= done < formula.steps.size, all_represent(field, stack, exact)
+  require represents(field, value, step_value(formula, point.variables, formula.steps[done], exact))
+
+  claim all_represent(
+    field,
+    stack[..kept_by(formula.steps[done], stack.size)] + [value],
+    stack_after(formula, point.variables, done + 1),
+  )
+}
+
+proof fn joined_digits(front: [u8], back: [u8]) {
+  decreases back.size
+  claim value_of_digits(front + back, 10)
+    == value_of_digits(front, 10) * pow10(back.size) + value_of_digits(back, 10)
+
+  if back.size > 0 {
+    joined_digits(front, back[..back.size - 1])
+    prove (front + back)[..front.size + back.size - 1] == front + back[..back.size - 1]
+  }
+}
+
+proof fn next_chunk(field: Field, total: Residue, front: [u8], chunk: Residue, back: [u8]) {
+  require field.stands_for(total, value_of_digits(front, 10))
+  require field.stands_for(chunk, value_of_digits(back, 10)), back.size == chunk_digits
+  claim field.stands_for(
+    field.add(field.multiply(total, field.residue(chunk_base)), chunk),
+    value_of_digits(front + back, 10),
+  )
+
+  (base, high) = (field.residue(chunk_base), value_of_digits(front, 10))
+  joined_digits(front, back)
+  prove pow10(chunk_digits) == chunk_base
+  product_of(field, total, high, base, chunk_base)
+  sum_of(field, field.multiply(total, base), high * chunk_base, chunk, value_of_digits(back, 10))
+}
