@@ -40,20 +40,33 @@ pub spec fn represents(field: Field, value: Value?, exact: Fraction) -> Bool {
     and same_ratio(field.modulus, top, bottom, exact.top, exact.bottom)
 }
 
-pub spec fn Values.are_exact(self, formula: Formula, point: Point) -> Bool {
-  field = Field(point.prime)
-  represents(field, @whole, whole_value(formula, point.variables)) and every i, part in @parts {
-    represents(field, part, part_value(formula, point.variables, i))
-  }
+pub spec fn Values.are_exact(self, field: Field, formula: Formula, at: Map<Text, Natural>) -> Bool {
+  represents(field, @whole, whole_value(formula, at))
+    and every i, part in @parts { represents(field, part, part_value(formula, at, i)) }
 }
 
 pub fn Value.equals(self, other: Value, field: Field) -> Bool {
   field.multiply(@numerator, other.denominator) == field.multiply(other.numerator, @denominator)
 }
 
+pub spec fn Value.has_number(self, field: Field, number: Int) -> Bool {
+  if field.holds(@numerator) and field.holds(@denominator) {
+    number < field.modulus and divides(field.modulus, number * @bottom(field) - @top(field))
+  }
+}
+
 pub fn Value.number(self, field: Field) -> Natural {
-  if @denominator == field.one { return field.number(@numerator) }
-  field.number(field.multiply(@numerator, field.inverse(@denominator)))
+  claim @has_number(field, result)
+
+  if @denominator == field.one {
+    proof dividing_by_one(field, self, field.number(@numerator))
+    return field.number(@numerator)
+  }
+
+  inverse = field.inverse(@denominator)
+  number = field.number(field.multiply(@numerator, inverse))
+  proof dividing(field, self, inverse, number)
+  number
 }
 
 // Returns each part's `number`, with just one inverse for all of them.
@@ -66,7 +79,9 @@ pub fn Values.part_numbers(self, field: Field) -> List<Natural?> {
 
 // The point needs a value for each of the formula's variables.
 pub fn evaluate(formula: Formula, point: Point) -> Values {
-  claim if is_prime(point.prime) { result.are_exact(formula, point) }
+  claim if is_prime(point.prime) {
+    result.are_exact(Field(point.prime), formula, point.variables)
+  }
 
   field = Field(point.prime)
   variables = formula.variables.map(name => field.residue(point.variables[name]))

@@ -1,5 +1,6 @@
 // What a formula's steps mean in ordinary arithmetic, with no modulus and no limit on size. The
 // claims are stated in these terms, and none of this is in the built program.
+import ./divisibility { divides, same_ratio }
 import ./field { Natural }
 import ./formula { Formula, Step }
 
@@ -14,6 +15,12 @@ pub spec fn Fraction.gap(self, other: Fraction) -> Int { @top * other.bottom - o
 
 pub spec fn Fraction.differs_from(self, other: Fraction) -> Bool {
   @is_defined() and other.is_defined() and @gap(other) != 0
+}
+
+pub spec fn Fraction.has_remainder(self, remainder: Int, prime: Int) -> Bool {
+  not divides(prime, @divisors)
+    and 0 <= remainder < prime
+    and same_ratio(prime, remainder, 1, @top, @bottom)
 }
 
 pub spec fn Fraction.negated(self) -> Fraction { Fraction { ..self, top: -@top } }

@@ -1,10 +1,14 @@
 // Two formulas over the same variables, and what evaluating both at one point shows.
 import parallel
-import ./evaluation { Point, Value, Values, evaluate }
+import ./divisibility { divides, is_prime, small_multiple, substitute_ratio }
+import ./evaluation { Point, Value, Values, equals_is_exact, evaluate, number_is_exact, represents }
 import ./field { Field, Natural }
 import ./formula { Formula }
+import ./meaning { Fraction, part_value, whole_value }
 import ./primes
 import ./tally { Outcome }
+
+part proofs/pair
 
 pub type Pair {
   pub readonly first: Formula,
@@ -22,6 +26,40 @@ pub type Subject = whole | parts(first: Size, second: Size)
 pub data Mismatch { subject: Subject, first: Natural, second: Natural }
 
 pub type Trial { field: Field, first: Values, second: Values }
+
+// The subject's two values in ordinary arithmetic.
+pub spec fn Pair.exact_values(
+  self,
+  subject: Subject,
+  at: Map<Text, Natural>,
+) -> (Fraction, Fraction) {
+  match subject {
+    :whole => (whole_value(@first, at), whole_value(@second, at))
+    :parts(i, j) => (part_value(@first, at, i), part_value(@second, at, j))
+  }
+}
+
+pub spec fn Pair.exact_outcome(self, subject: Subject, point: Point) -> Outcome {
+  (x, y) = @exact_values(subject, point.variables)
+  if divides(point.prime, x.divisors) or divides(point.prime, y.divisors) { return :discarded }
+  if divides(point.prime, x.gap(y)) { :agreed } else { :mismatched }
+}
+
+// Both sides are defined at the point and differ there in ordinary arithmetic, and the mismatch has
+// their remainders modulo the prime, which differ too.
+pub spec fn Mismatch.is_true(self, pair: Pair, point: Point) -> Bool {
+  (x, y) = pair.exact_values(@subject, point.variables)
+  x.differs_from(y)
+    and x.has_remainder(@first, point.prime)
+    and y.has_remainder(@second, point.prime)
+    and @first != @second
+}
+
+pub spec fn Trial.is_exact(self, pair: Pair, point: Point) -> Bool {
+  @field.modulus == point.prime
+    and @first.are_exact(@field, pair.first, point.variables)
+    and @second.are_exact(@field, pair.second, point.variables)
+}
 
 pub fn Pair.new(take first: Formula, take second: Formula) -> Pair {
   var variables = Set.of(first.variables)
@@ -49,6 +87,8 @@ pub fn Pair.random_point(self) -> Point {
 }
 
 pub fn Pair.trial(self, point: Point) -> Trial {
+  claim if is_prime(point.prime) { result.is_exact(self, point) }
+
   (first, second) =
     parallel.both_complete(() => evaluate(@first, point), () => evaluate(@second, point))
   Trial { field: Field(point.prime), first, second }
@@ -78,6 +118,12 @@ pub fn Trial.outcome(self, subject: Subject) -> Outcome {
 // Returns none unless both sides are defined, and differ.
 pub fn Trial.mismatch(self, subject: Subject) -> Mismatch? {
   claim (result is not none) == (@outcome(subject) is :mismatched)
+  claim if result is some(mismatch) {
+    mismatch.subject == subject
+      and @values(subject) is (some(a), some(b))
+      and a.has_number(@field, mismatch.first)
+      and b.has_number(@field, mismatch.second)
+  }
 
   (some(first), some(second)) = @values(subject) else return none
   if first.equals(second, @field) { return none }

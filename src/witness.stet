@@ -1,16 +1,29 @@
 // A point where the formulas, or some of their named parts, are defined and differ.
+import ./divisibility { is_prime }
 import ./evaluation { Point }
 import ./field { Modulus, Natural }
-import ./pair { Mismatch, Pair, Subject }
+import ./pair { Mismatch, Pair, Subject, mismatch_is_exact }
 import ./primes { is_probable_prime }
 
 const heading = "Witness modulo the prime "
 
 pub data Witness { point: Point, mismatches: List<Mismatch> }
 
+pub spec fn Witness.is_true(self, pair: Pair) -> Bool {
+  every mismatch in @mismatches { mismatch.is_true(pair, @point) }
+}
+
 pub fn Witness.reproduces(self, pair: Pair) -> Bool {
+  claim if is_prime(@point.prime) { result == @is_true(pair) }
+
   trial = pair.trial(@point)
-  @mismatches.all(mismatch => trial.mismatch(mismatch.subject) == mismatch)
+  for mismatch in @mismatches {
+    found = trial.mismatch(mismatch.subject)
+    proof if is_prime(@point.prime) { mismatch_is_exact(trial, pair, @point, mismatch, found) }
+    if found != mismatch { return false }
+  }
+
+  true
 }
 
 pub fn Witness.describe(self, pair: Pair) -> Text {

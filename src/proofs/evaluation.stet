@@ -162,26 +162,38 @@ pub proof fn equals_is_exact(field: Field, a: Value, x: Fraction, b: Value, y: F
   substitute_ratio(field.modulus, m, e, y.top, y.bottom, x.top, x.bottom)
 }
 
-// A value's `number` is the fraction's remainder modulo the prime.
-pub proof fn number_is_exact(field: Field, a: Value, x: Fraction, number: Natural) {
-  require is_prime(field.modulus), represents(field, a, x), a.number(field) == number
-  claim number < field.modulus and same_ratio(field.modulus, number, 1, x.top, x.bottom)
-
-  unfold represents(field, a, x)
-  (p, n, d) = (field.modulus, a.top(field), a.bottom(field))
-  constants(field)
-  small_multiple(p, 1)
-  if a.denominator == field.one {
-    combination(p, number * d - n * 1, d - 1, number, n - number, -1)
-  } else {
-    inverse = field.inverse(a.denominator)
-    quotient = field.value(field.multiply(a.numerator, inverse))
-    i = field.value(inverse)
-    combination(p, number - n * i, quotient - n * i, 1, quotient - number, -1)
-    combination(p, number * d - n * 1, number - n * i, d, d * i - 1, n)
+proof fn dividing_by_one(field: Field, a: Value, number: Natural) {
+  require a.denominator == field.one
+  claim if number < field.modulus and field.stands_for(a.numerator, number) {
+    a.has_number(field, number)
   }
 
-  substitute_ratio(p, n, d, x.top, x.bottom, number, 1)
+  (n, d) = (a.top(field), a.bottom(field))
+  constants(field)
+  if field.stands_for(a.numerator, number) {
+    combination(field.modulus, number * d - n, d - 1, number, n - number, -1)
+  }
+}
+
+proof fn dividing(field: Field, a: Value, inverse: Residue, number: Natural) {
+  spec quotient = field.multiply(a.numerator, inverse)
+  spec is_quotient = field.is_inverse(inverse, a.denominator) and field.stands_for(quotient, number)
+  claim if number < field.modulus and is_quotient { a.has_number(field, number) }
+
+  (n, d, q, i) = (a.top(field), a.bottom(field), field.value(quotient), field.value(inverse))
+  if field.holds(a.numerator) and is_quotient {
+    combination(field.modulus, number - n * i, q - n * i, 1, q - number, -1)
+    combination(field.modulus, number * d - n, number - n * i, d, d * i - 1, n)
+  }
+}
+
+pub proof fn number_is_exact(field: Field, a: Value, x: Fraction, number: Natural) {
+  require is_prime(field.modulus), represents(field, a, x), a.has_number(field, number)
+  claim x.has_remainder(number, field.modulus)
+
+  unfold represents(field, a, x)
+  small_multiple(field.modulus, 1)
+  substitute_ratio(field.modulus, a.top(field), a.bottom(field), x.top, x.bottom, number, 1)
 }
 
 spec fn all_represent(field: Field, stack: [Value?], exact: [Fraction]) -> Bool {
