@@ -54,7 +54,7 @@ pub type Tally {
   pub readonly agreed: Int = 0,
   pub readonly discarded: Int = 0,
   discards_in_a_row: Int = 0,
-  has_mismatch: Bool = false,
+  pub readonly has_mismatch: Bool = false,
 }
   claim @agreed >= 0
   claim @trial_bits == 0 or (@trial_bits > 0 and risk(@extent) * pow2(@trial_bits) <= 1 << 126)
