@@ -4,7 +4,7 @@ import ./bounds
 import ./divisibility { is_prime }
 import ./evaluation { Point }
 import ./matching { match_parts }
-import ./pair { Mismatch, Pair, Subject, mismatch_is_exact }
+import ./pair { Mismatch, Pair, Subject, mismatch_is_exact, outcome_is_exact }
 import ./tally { ErrorBits, Tally, Verdict }
 import ./witness { Witness }
 
@@ -31,6 +31,19 @@ spec fn Comparison.has_true_witnesses(self, pair: Pair) -> Bool {
   }
 }
 
+// A composite modulus may show anything, which the bound on a trial allows for.
+spec fn may_agree(pair: Pair, subject: Subject, point: Point?) -> Bool {
+  point is some(drawn)
+    and (pair.exact_outcome(subject, drawn) is :agreed or not is_prime(drawn.prime))
+}
+
+spec fn has_earned_agreements(checks: [Check], pair: Pair) -> Bool {
+  every check in checks {
+    check.tally.agreed
+      <= Pair.random_point.calls.count(call => may_agree(pair, check.subject, call.result))
+  }
+}
+
 pub fn compare(pair: Pair, wanted_bits: ErrorBits) -> Comparison {
   // Each difference has a witness. Every witness is true, and so it reproduces.
   claim result.has_each_witness() and result.has_true_witnesses(pair)
@@ -45,9 +58,14 @@ pub fn compare(pair: Pair, wanted_bits: ErrorBits) -> Comparison {
     }
   }
 
+  // Each agreement is at a point of its own, which was drawn after the parts were matched, and
+  // where neither side divides by zero.
+  claim after match_parts returned _ { has_earned_agreements(result.checks, pair) }
+
   var comparison = plan(pair, match_parts(pair), wanted_bits)
   while comparison.checks.any(check => check.tally.verdict() is none) {
     invariant comparison.has_each_witness() and comparison.has_true_witnesses(pair)
+    invariant after match_parts returned _ { has_earned_agreements(comparison.checks, pair) }
 
     comparison.run_trial(pair, pair.random_point())
   }
@@ -63,6 +81,7 @@ pub fn Comparison.parts(self) -> [Check] { @checks[1..] }
 
 fn plan(pair: Pair, parts: [Subject], wanted_bits: ErrorBits) -> Comparison {
   claim result.witnesses.is_empty() and result.has_each_witness()
+  claim every check in result.checks { check.tally.agreed == 0 }
 
   (first, second) =
     parallel.both_complete(() => bounds.measure(pair.first), () => bounds.measure(pair.second))
@@ -78,9 +97,19 @@ fn plan(pair: Pair, parts: [Subject], wanted_bits: ErrorBits) -> Comparison {
   Comparison { checks }
 }
 
+// One trial keeps a check's target, and adds at most one agreement.
+spec fn Check.follows(self, earlier: Check, pair: Pair, point: Point) -> Bool {
+  @subject == earlier.subject
+    and @tally.extent == earlier.tally.extent
+    and @tally.wanted_bits == earlier.tally.wanted_bits
+    and @tally.agreed <= earlier.tally.agreed + Int(may_agree(pair, @subject, point))
+}
+
 fn Comparison.run_trial(edit self, pair: Pair, take point: Point) {
   claim if (old self).has_each_witness() { @has_each_witness() }
   claim if (old self).has_true_witnesses(pair) { @has_true_witnesses(pair) }
+  claim @checks.size == old @checks.size
+  claim every i, check in @checks { check.follows((old @checks)[i], pair, point) }
 
   trial = pair.trial(point)
   var mismatches = List<Mismatch>()
@@ -90,6 +119,7 @@ fn Comparison.run_trial(edit self, pair: Pair, take point: Point) {
     }
 
     invariant every i in at..@checks.size { @checks[i] == (old @checks)[i] }
+    invariant every i in 0..at { @checks[i].follows((old @checks)[i], pair, point) }
     invariant every i in 0..at {
       @checks[i] == (old @checks)[i]
         or not @checks[i].tally.has_mismatch
@@ -97,7 +127,9 @@ fn Comparison.run_trial(edit self, pair: Pair, take point: Point) {
     }
 
     if check.tally.verdict() is not none { continue }
-    check.tally.record(trial.outcome(check.subject))
+    outcome = trial.outcome(check.subject)
+    proof if is_prime(point.prime) { outcome_is_exact(trial, pair, point, check.subject, outcome) }
+    check.tally.record(outcome)
     if trial.mismatch(check.subject) is some(mismatch) {
       proof if is_prime(point.prime) { mismatch_is_exact(trial, pair, point, mismatch, mismatch) }
       mismatches.push(mismatch)

@@ -1,4 +1,5 @@
 import big { Integer }
+import clock { FakeRandom }
 import random { Rng }
 import ./model { Tree }
 import ./pair { NameClash }
@@ -50,6 +51,20 @@ test "a trial at a pole is discarded, and a later one decides" {
     [Mismatch { subject: :parts(0, 0), first: 0, second: 1 }],
     [Mismatch { subject: :whole, first: 1, second: 2 }],
   ]
+}
+
+test "each agreement takes a new prime and point, and so does matching the parts" {
+  pair = pair_of("u = x + y; u", "v = y + x; v")
+  var after_five_points = 0
+  with Random = FakeRandom {} {
+    for _ in 0..5 { _ = pair.random_point() }
+    after_five_points = Random.below(1 << 62)
+  }
+
+  with Random = FakeRandom {} {
+    expect compare(pair, 400).checks.map(check => check.tally.agreed) == [4, 4]
+    expect Random.below(1 << 62) == after_five_points
+  }
 }
 
 // Returns a formula that equals this one wherever both are defined.

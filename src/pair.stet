@@ -2,7 +2,7 @@
 import parallel
 import ./divisibility { divides, is_prime, small_multiple, substitute_ratio }
 import ./evaluation { Point, Value, Values, equals_is_exact, evaluate, number_is_exact, represents }
-import ./field { Field, Natural }
+import ./field { Field, Modulus, Natural }
 import ./formula { Formula }
 import ./meaning { Fraction, part_value, whole_value }
 import ./primes
@@ -81,9 +81,35 @@ pub fn Pair.parts_label(self, first: Size, second: Size) -> Text {
 }
 
 pub fn Pair.random_point(self) -> Point {
-  var point = Point { prime: primes.random_prime(), variables: Map() }
-  for name in @variables { point.variables[name] = primes.random_below(point.prime) }
-  point
+  // The prime is newly drawn, and each variable has a draw of its own below it.
+  claim last primes.random_prime returned prime and prime == result.prime
+  claim last Pair.random_values(_, below) returned values
+    and below == result.prime
+    and identical(values, result.variables)
+
+  prime = primes.random_prime()
+  Point { prime, variables: @random_values(prime) }
+}
+
+fn Pair.random_values(self, prime: Modulus) -> Map<Text, Natural> {
+  claim before primes.random_below(limit) { limit == prime }
+  claim are_the_draws(result)
+
+  var values = Map<Text, Natural>()
+  for name in @variables {
+    invariant are_the_draws(values)
+    invariant every earlier, _ in values { not _rest.has(earlier) }
+
+    values[name] = primes.random_below(prime)
+  }
+
+  values
+}
+
+spec fn are_the_draws(values: Map<Text, Natural>) -> Bool {
+  draws = primes.random_below.calls
+  draws.size == values.size
+    and every i, entry in values.entry_list() { draws[i].result == entry.value }
 }
 
 pub fn Pair.trial(self, point: Point) -> Trial {

@@ -67,8 +67,10 @@ pub fn Tally.new(extent: Extent, wanted_bits: ErrorBits) -> Tally {
 }
 
 pub fn Tally.record(edit self, outcome: Outcome) {
+  proved require @verdict() is none
   claim @agreed == old @agreed + if outcome is :agreed { 1 } else { 0 }
   claim @has_mismatch == (old @has_mismatch or outcome is :mismatched)
+  claim if outcome is :discarded { @discards_in_a_row == old @discards_in_a_row + 1 }
   claim @extent == old @extent and @wanted_bits == old @wanted_bits
 
   match outcome {
@@ -94,6 +96,9 @@ pub fn Tally.verdict(self) -> Verdict? {
   claim if not @has_mismatch and @agreed * @trial_bits >= @wanted_bits {
     result is some(:probably_equal(_))
   }
+
+  // There are no more tries than `risk` allows for.
+  claim if result is none { @discards_in_a_row < max_discards_in_a_row }
 
   if @has_mismatch { return :different }
 
