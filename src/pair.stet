@@ -1,10 +1,17 @@
 // Two formulas over the same variables, and what evaluating both at one point shows.
 import parallel
-import ./divisibility { divides, is_prime, small_multiple, substitute_ratio }
+import ./divisibility {
+  divides, is_prime, prime_divides_product, ratio_power, scaled_multiple, small_multiple,
+  substitute_ratio,
+}
 import ./evaluation { Point, Value, Values, equals_is_exact, evaluate, number_is_exact, represents }
+import ./expansion { has_value, part_ratio, ratios_are_exact, whole_ratio }
 import ./field { Field, Modulus, Natural }
 import ./formula { Formula }
-import ./meaning { Fraction, part_value, whole_value }
+import ./meaning {
+  Fraction, constant_of, fraction_at, part_value, stack_after, step_value, whole_value,
+}
+import ./polynomial { Polynomial, Ratio }
 import ./primes
 import ./tally { Outcome }
 
@@ -53,6 +60,35 @@ pub spec fn Mismatch.is_true(self, pair: Pair, point: Point) -> Bool {
     and x.has_remainder(@first, point.prime)
     and y.has_remainder(@second, point.prime)
     and @first != @second
+}
+
+// The polynomial that a trial of the subject really tests for being zero.
+pub spec fn Pair.difference(self, subject: Subject) -> Polynomial {
+  (first, second) = @ratios(subject)
+  first.gap(second)
+}
+
+pub spec fn Pair.ratios(self, subject: Subject) -> (Ratio, Ratio) {
+  match subject {
+    :whole => (whole_ratio(@first), whole_ratio(@second))
+    :parts(i, j) => (part_ratio(@first, i), part_ratio(@second, j))
+  }
+}
+
+pub proof fn trials_test_the_difference(pair: Pair, subject: Subject, point: Point) {
+  spec exact = pair.exact_values(subject, point.variables)
+  spec value = pair.difference(subject).value(point.variables)
+
+  // If the two sides differ anywhere, it isn't the zero polynomial.
+  claim if exact.0.differs_from(exact.1) { value != 0 }
+
+  // A trial agrees only at one of its roots modulo the prime.
+  claim if is_prime(point.prime) and pair.exact_outcome(subject, point) is :agreed {
+    divides(point.prime, value)
+  }
+
+  sides_are_ratios(pair, subject, point)
+  gap_of_ratios(pair.ratios(subject).0, exact.0, pair.ratios(subject).1, exact.1, point)
 }
 
 pub spec fn Trial.is_exact(self, pair: Pair, point: Point) -> Bool {

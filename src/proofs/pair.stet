@@ -64,3 +64,68 @@ pub proof fn mismatch_is_exact(
     }
   }
 }
+
+spec fn has_bottom(p: Int, x: Fraction) -> Bool {
+  divides(p, x.divisors) or not divides(p, x.bottom)
+}
+
+proof fn bottoms_are_nonzero(p: Int, formula: Formula, at: Map<Text, Natural>, count: Int) {
+  require is_prime(p), 0 <= count <= formula.steps.size
+  decreases count
+  claim every x in stack_after(formula, at, count) { has_bottom(p, x) }
+
+  if count > 0 {
+    (stack, step) = (stack_after(formula, at, count - 1), formula.steps[count - 1])
+    (x, y) = (fraction_at(stack, stack.size - 1), fraction_at(stack, stack.size - 2))
+    bottoms_are_nonzero(p, formula, at, count - 1)
+    small_multiple(p, 0)
+    small_multiple(p, 1)
+    prove has_bottom(p, x) and has_bottom(p, y)
+    prove has_bottom(p, step_value(formula, at, step, stack)) by {
+      prime_divides_product(p, x.divisors, y.divisors)
+      prime_divides_product(p, x.divisors, x.top)
+      prime_divides_product(p, x.bottom, y.bottom)
+      if not divides(p, x.bottom) {
+        ratio_power(p, 0, x.bottom, 0, 1, constant_of(formula, step))
+      }
+    }
+  }
+}
+
+proof fn sides_are_ratios(pair: Pair, subject: Subject, point: Point) {
+  spec (p, at) = (point.prime, point.variables)
+  spec (ratios, exact) = (pair.ratios(subject), pair.exact_values(subject, at))
+  claim has_value(ratios.0, at, exact.0) and has_value(ratios.1, at, exact.1)
+  claim if is_prime(p) { has_bottom(p, exact.0) and has_bottom(p, exact.1) }
+
+  ratios_are_exact(pair.first, at, if subject is :parts(i, _) { i } else { 0 })
+  ratios_are_exact(pair.second, at, if subject is :parts(_, j) { j } else { 0 })
+  if is_prime(p) {
+    small_multiple(p, 1)
+    bottoms_are_nonzero(p, pair.first, at, pair.first.steps.size)
+    bottoms_are_nonzero(p, pair.second, at, pair.second.steps.size)
+  }
+}
+
+proof fn gap_of_ratios(a: Ratio, x: Fraction, b: Ratio, y: Fraction, point: Point) {
+  spec (p, at) = (point.prime, point.variables)
+  spec value = a.gap(b).value(at)
+  spec agrees = not divides(p, x.divisors) and not divides(p, y.divisors) and divides(p, x.gap(y))
+
+  require has_value(a, at, x), has_value(b, at, y)
+
+  claim if x.differs_from(y) { value != 0 }
+  claim if is_prime(p) and has_bottom(p, x) and has_bottom(p, y) and agrees { divides(p, value) }
+
+  small_multiple(p, 0)
+  if x.is_defined() and y.is_defined() {
+    (d, e) = (a.denominator.value(at), b.denominator.value(at))
+    prove value == a.numerator.value(at) * e - b.numerator.value(at) * d
+    prove value * (x.bottom * y.bottom) == x.gap(y) * (d * e)
+    if is_prime(p) and agrees {
+      scaled_multiple(p, value * (x.bottom * y.bottom), x.gap(y), d * e)
+      prime_divides_product(p, value, x.bottom * y.bottom)
+      prime_divides_product(p, x.bottom, y.bottom)
+    }
+  }
+}
