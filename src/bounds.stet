@@ -5,7 +5,15 @@
 // over the least common multiple of those products. Wherever no division by zero occurs, even
 // modulo a prime, no divisor in D is zero and the value is N / D.
 import big { Nat }
+import ./expansion {
+  Expansion, Quotient, add_up, common_powers, denominator, expansion_after, lacking, part_ratio,
+  power_at, product_up_to, repeated, whole_ratio,
+}
 import ./formula { Formula, pop_operand }
+import ./meaning { constant_of, is_decimal, kept_by }
+import ./polynomial { Polynomial, Ratio }
+
+part proofs/bounds
 
 // An amount this large gives no bound on the chance of error, so it stands for any larger one.
 pub const huge: i128 = 1 << 122
@@ -15,6 +23,11 @@ pub type Amount = i128 where 0 <= it <= huge
 // A polynomial has at most this total degree, and the absolute values of its coefficients add up to
 // at most 2^bits. Both add when polynomials are multiplied.
 pub data Extent { degree: Amount = 0, bits: Amount = 0 }
+
+pub spec fn Extent.bounds(self, polynomial: Polynomial) -> Bool {
+  (@degree == huge or polynomial.degree() <= @degree)
+    and (@bits == huge or polynomial.weight() <= pow2(@bits))
+}
 
 type Shape {
   denominator: Extent = Extent {},  // Bounds the total of the extents of D's divisors.
@@ -27,9 +40,23 @@ pub type Bound { shape: Shape, divisors: Extent }
 
 pub data Bounds { whole: Bound, parts: List<Bound> }
 
+pub spec fn Bound.covers(self, ratio: Ratio) -> Bool {
+  opaque
+  @covers_on(ratio, :degree) and @covers_on(ratio, :bits)
+}
+
 pub fn measure(formula: Formula) -> Bounds {
+  claim result.whole.covers(whole_ratio(formula))
+  claim every i, part in result.parts { part.covers(part_ratio(formula, i)) } by {
+    ratio_is_covered(formula, i)
+  }
+
   var stack = List<Shape>(), divisors = Extent {}
-  for step in formula.steps {
+  for done, step in formula.steps {
+    spec progress = progress_after(formula, done)
+
+    invariant stack == progress.stack and divisors == progress.total
+
     shape = match step {
       :number(number) => Shape { excess: Extent { bits: ceil_log2(number) } }
       :long_number(index) => {
@@ -38,7 +65,7 @@ pub fn measure(formula: Formula) -> Bounds {
       }
       :variable(_) => Shape { excess: Extent { degree: 1 } }
       :part(index) => stack[index]
-      :negate => continue
+      :negate => pop_operand(edit stack)
       :reciprocal => pop_operand(edit stack).reciprocal(edit divisors)
       :add => pop_operand(edit stack).add(pop_operand(edit stack), divisors)
       :multiply => pop_operand(edit stack).multiply(pop_operand(edit stack))
@@ -49,6 +76,8 @@ pub fn measure(formula: Formula) -> Bounds {
     stack.push(shape)
   }
 
+  proof steps_are_covered(formula, :degree, formula.steps.size)
+  proof ratio_is_covered(formula, stack.size - 1)
   whole = Bound { shape: pop_operand(edit stack), divisors }
   Bounds { whole, parts: stack.map(shape => Bound { shape, divisors }) }
 }
@@ -56,6 +85,16 @@ pub fn measure(formula: Formula) -> Bounds {
 // Bounds the numerator of first - second, which is the zero polynomial just if the two are equal.
 pub fn difference(first: Bound, second: Bound) -> Extent {
   first.shape.add(second.shape, first.divisors.plus(second.divisors)).numerator()
+}
+
+pub proof fn difference_is_a_bound(first: Bound, a: Ratio, second: Bound, b: Ratio) {
+  require first.covers(a), second.covers(b)
+  claim difference(first, second).bounds(a.gap(b))
+
+  unfold first.covers(a)
+  unfold second.covers(b)
+  gap_fits(first, a, second, b, :degree)
+  gap_fits(first, a, second, b, :bits)
 }
 
 fn Shape.numerator(self) -> Extent { @denominator.plus(@excess) }
@@ -117,8 +156,14 @@ fn capped_product(a: Amount, b: Amount) -> Amount {
   min(a.checked_mul(b) else huge, huge)
 }
 
-fn amount(number: Nat) -> Amount { min(number.to_integer().to_i128() else huge, huge) }
+fn amount(number: Nat) -> Amount {
+  claim result == min(number.value(), huge)
+
+  min(number.to_integer().to_i128() else huge, huge)
+}
 
 fn ceil_log2(number: u32) -> Amount {
+  claim result <= 32 and number <= 1 << result
+
   if number == 0 { 0 } else { (number - 1).bit_width() }
 }

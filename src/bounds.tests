@@ -21,21 +21,21 @@ test "a recurrence with fractions doesn't double the bound on each line" {
 }
 
 // The plain version expands everything. A polynomial maps the powers of x and y to a coefficient.
-type Polynomial = Map<(Int, Int), Integer>
+type Terms = Map<(Int, Int), Integer>
 
 // The denominator maps a position in the list of divisors to its power.
-data Expanded { numerator: Polynomial, denominator: Map<Int, Int> = Map() }
+data Expanded { numerator: Terms, denominator: Map<Int, Int> = Map() }
 
-fn term(coefficient: Int, x: Int = 0, y: Int = 0) -> Polynomial {
+fn term(coefficient: Int, x: Int = 0, y: Int = 0) -> Terms {
   Map.of_pairs([((x, y), Integer.from_int(coefficient))])
 }
 
-fn add_term(edit total: Polynomial, powers: (Int, Int), coefficient: Integer) {
+fn add_term(edit total: Terms, powers: (Int, Int), coefficient: Integer) {
   total[powers] = coefficient.add(total.get(powers) else Integer.from_int(0))
 }
 
-fn product(a: Polynomial, b: Polynomial) -> Polynomial {
-  var total: Polynomial = Map()
+fn product(a: Terms, b: Terms) -> Terms {
+  var total: Terms = Map()
   for (x1, y1), c1 in a {
     for (x2, y2), c2 in b { add_term(edit total, (x1 + x2, y1 + y2), c1.mul(c2)) }
   }
@@ -43,7 +43,7 @@ fn product(a: Polynomial, b: Polynomial) -> Polynomial {
   total
 }
 
-fn Expanded.numerator_over(self, common: Map<Int, Int>, divisors: [Polynomial]) -> Polynomial {
+fn Expanded.numerator_over(self, common: Map<Int, Int>, divisors: [Terms]) -> Terms {
   var numerator = @numerator
   for index, power in common {
     for _ in (@denominator.get(index) else 0)..power {
@@ -54,7 +54,7 @@ fn Expanded.numerator_over(self, common: Map<Int, Int>, divisors: [Polynomial]) 
   numerator
 }
 
-fn Expanded.plus(self, other: Expanded, divisors: [Polynomial]) -> Expanded {
+fn Expanded.plus(self, other: Expanded, divisors: [Terms]) -> Expanded {
   var common = @denominator
   for index, power in other.denominator { common[index] = max(power, common.get(index) else 0) }
   var numerator = @numerator_over(common, divisors)
@@ -68,17 +68,13 @@ fn Expanded.times(self, other: Expanded) -> Expanded {
   Expanded { numerator: product(@numerator, other.numerator), denominator }
 }
 
-fn Expanded.flipped(self, edit divisors: List<Polynomial>) -> Expanded {
+fn Expanded.flipped(self, edit divisors: List<Terms>) -> Expanded {
   numerator = Expanded { numerator: term(1) }.numerator_over(@denominator, divisors)
   divisors.push(@numerator)
   Expanded { numerator, denominator: Map.of_pairs([(divisors.size - 1, 1)]) }
 }
 
-fn expand(
-  tree: Tree,
-  edit divisors: List<Polynomial>,
-  parts: Map<Text, Expanded> = Map(),
-) -> Expanded {
+fn expand(tree: Tree, edit divisors: List<Terms>, parts: Map<Text, Expanded> = Map()) -> Expanded {
   match tree {
     :number(number) => Expanded { numerator: Map.of_pairs([((0, 0), number)]) }
     :variable(name) if parts.has(name) => parts[name]
@@ -102,7 +98,7 @@ fn expand(
   }
 }
 
-fn expect_within(polynomial: Polynomial, extent: Extent) {
+fn expect_within(polynomial: Terms, extent: Extent) {
   var total = Nat.zero()
   for (x, y), coefficient in polynomial {
     expect x + y <= extent.degree
@@ -113,14 +109,14 @@ fn expect_within(polynomial: Polynomial, extent: Extent) {
 }
 
 test "the expanded difference is within its bounds" (seed: u64) {
-  var rng = random.new(seed), divisors = List<Polynomial>()
+  var rng = random.new(seed), divisors = List<Terms>()
   (first, second) = (model.random_tree(edit rng, 4), model.random_tree(edit rng, 2))
   expanded = expand(:difference(first, second), edit divisors)
   expect_within(expanded.numerator, extent_of(first.source(), second.source()))
 }
 
 test "so is a formula whose terms share the divisors of named parts" (seed: u64) {
-  var rng = random.new(seed), divisors = List<Polynomial>()
+  var rng = random.new(seed), divisors = List<Terms>()
   (a, b) = (model.random_tree(edit rng, 2), model.random_tree(edit rng, 2))
   u = expand(:quotient(a, b), edit divisors)
   v = expand(:power(a, -1), edit divisors)
@@ -129,14 +125,14 @@ test "so is a formula whose terms share the divisors of named parts" (seed: u64)
   expect_within(expanded.numerator, extent_of(source))
 }
 
-fn expand_chain(chain: Chain, edit divisors: List<Polynomial>) -> List<Expanded> {
+fn expand_chain(chain: Chain, edit divisors: List<Terms>) -> List<Expanded> {
   var parts = Map<Text, Expanded>()
   for name, tree in chain { parts[name] = expand(tree, edit divisors, parts) }
   parts.values()
 }
 
 test "so is each pair of parts, in chains that divide by their earlier parts" (seed: u64) {
-  var rng = random.new(seed), divisors = List<Polynomial>()
+  var rng = random.new(seed), divisors = List<Terms>()
   chains = [model.random_chain(edit rng, 5), model.random_chain(edit rng, 2)]
   measured = chains.map(chain => measure(parse(model.chain_source(chain))).parts)
   expanded = chains.map(chain => expand_chain(chain, edit divisors))

@@ -8,7 +8,8 @@ import ./field {
 }
 import ./formula { Formula, pop_operand }
 import ./meaning {
-  Fraction, constant_of, fraction_at, kept_by, part_value, stack_after, step_value, whole_value,
+  Fraction, constant_of, fraction_at, is_decimal, kept_by, part_value, stack_after, step_value,
+  whole_value,
 }
 
 part proofs/evaluation
@@ -139,7 +140,7 @@ fn over_one(field: Field, numerator: Residue) -> Value {
 
 // Horner's rule takes linear time, where converting the digits to a big integer wouldn't.
 fn reduce_digits(field: Field, digits: [u8]) -> Residue {
-  claim field.stands_for(result, value_of_digits(digits, 10))
+  claim is_decimal(digits) and field.stands_for(result, value_of_digits(digits, 10))
 
   base = field.residue(chunk_base)
   head = (digits.size - 1) % chunk_digits + 1
@@ -148,6 +149,7 @@ fn reduce_digits(field: Field, digits: [u8]) -> Residue {
   for chunk in digits[head..].chunks(chunk_digits) {
     invariant 0 <= end <= digits.size and (digits.size - end) % chunk_digits == 0
     invariant _rest == digits[end..].chunks(chunk_digits)
+    invariant is_decimal(digits[..end])
     invariant field.stands_for(total, value_of_digits(digits[..end], 10))
 
     prove chunk.size == chunk_digits and digits[..end] + chunk == digits[..end + chunk_digits]
@@ -160,7 +162,7 @@ fn reduce_digits(field: Field, digits: [u8]) -> Residue {
 }
 
 fn reduce_chunk(field: Field, digits: [u8]) -> Residue {
-  claim field.stands_for(result, value_of_digits(digits, 10))
+  claim is_decimal(digits) and field.stands_for(result, value_of_digits(digits, 10))
 
   field.residue(digits.parse_digits(10) else panic("a long number has only digits"))
 }

@@ -49,14 +49,18 @@ pub spec fn Fraction.raised(self, exponent: Int) -> Fraction {
   Fraction { ..self, top: @top.power(exponent), bottom: @bottom.power(exponent) }
 }
 
+pub spec fn is_decimal(digits: [u8]) -> Bool {
+  every digit in digits { '0' <= digit <= '9' }
+}
+
 // The number that a step pushes, or the exponent that it raises to.
 pub spec fn constant_of(formula: Formula, step: Step) -> Int {
   claim result >= 0
 
   match step {
     :number(number) | :power(number) => number
-    :long_number(index) if index < formula.long_numbers.size =>
-      value_of_digits(formula.long_numbers[index], 10)
+    :long_number(index) if formula.long_numbers.get(index) is some(digits) and is_decimal(digits) =>
+      value_of_digits(digits, 10)
     :long_power(index) if index < formula.long_exponents.size =>
       formula.long_exponents[index].value()
     else => 0

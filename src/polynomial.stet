@@ -19,6 +19,35 @@ pub spec fn Polynomial.value(self, at: Map<Text, Natural>) -> Int {
   }
 }
 
+// The highest degree of a term once it's multiplied out. Collecting like terms can only lower it.
+pub spec fn Polynomial.degree(self) -> Int {
+  claim result >= 0
+
+  match self {
+    :constant(_) => 0
+    :variable(_) => 1
+    :sum(a, b) => max(a.degree(), b.degree())
+    :product(a, b) => a.degree() + b.degree()
+    :power(a, exponent) => a.degree() * max(exponent, 0)
+  }
+}
+
+// The same for the total of the coefficients' absolute values.
+pub spec fn Polynomial.weight(self) -> Int {
+  claim result >= 0
+
+  match self {
+    :constant(number) => max(number, -number)
+    :variable(_) => 1
+    :sum(a, b) => a.weight() + b.weight()
+    :product(a, b) => a.weight() * b.weight()
+    :power(a, exponent) => {
+      power_grows_with_base(0, a.weight(), exponent)
+      a.weight().power(exponent)
+    }
+  }
+}
+
 pub spec data Ratio { numerator: Polynomial, denominator: Polynomial }
 
 // The numerator of self - other.
