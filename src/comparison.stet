@@ -44,7 +44,18 @@ spec fn has_earned_agreements(checks: [Check], pair: Pair) -> Bool {
   }
 }
 
+// The first check is of the formulas, and each has the wanted target and its own subject's bounds.
+spec fn Comparison.is_planned(self, pair: Pair, wanted_bits: ErrorBits) -> Bool {
+  @checks.size > 0 and @checks[0].subject is :whole and every check in @checks {
+    check.tally.wanted_bits == wanted_bits
+      and check.tally.extent.bounds(pair.difference(check.subject))
+  }
+}
+
 pub fn compare(pair: Pair, wanted_bits: ErrorBits) -> Comparison {
+  claim result.is_planned(pair, wanted_bits)
+  claim every check in result.checks { check.tally.verdict() is not none }
+
   // Each difference has a witness. Every witness is true, and so it reproduces.
   claim result.has_each_witness() and result.has_true_witnesses(pair)
 
@@ -64,6 +75,7 @@ pub fn compare(pair: Pair, wanted_bits: ErrorBits) -> Comparison {
 
   var comparison = plan(pair, match_parts(pair), wanted_bits)
   while comparison.checks.any(check => check.tally.verdict() is none) {
+    invariant comparison.is_planned(pair, wanted_bits)
     invariant comparison.has_each_witness() and comparison.has_true_witnesses(pair)
     invariant after match_parts returned _ { has_earned_agreements(comparison.checks, pair) }
 
@@ -80,18 +92,20 @@ pub fn Comparison.whole(self) -> read Check { @checks[0] }
 pub fn Comparison.parts(self) -> [Check] { @checks[1..] }
 
 fn plan(pair: Pair, parts: [Subject], wanted_bits: ErrorBits) -> Comparison {
+  claim result.is_planned(pair, wanted_bits)
   claim result.witnesses.is_empty() and result.has_each_witness()
   claim every check in result.checks { check.tally.agreed == 0 }
 
   (first, second) =
     parallel.both_complete(() => bounds.measure(pair.first), () => bounds.measure(pair.second))
   checks = ([Subject.whole] + parts).map(subject => {
-    extent = match subject {
-      :whole => bounds.difference(first.whole, second.whole)
-      :parts(i, j) => bounds.difference(first.parts[i], second.parts[j])
+    (a, b) = match subject {
+      :whole => (first.whole, second.whole)
+      :parts(i, j) => (first.parts[i], second.parts[j])
     }
 
-    Check { subject, tally: Tally(extent, wanted_bits) }
+    proof bounds.difference_is_a_bound(a, pair.ratios(subject).0, b, pair.ratios(subject).1)
+    Check { subject, tally: Tally(bounds.difference(a, b), wanted_bits) }
   })
 
   Comparison { checks }

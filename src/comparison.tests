@@ -53,6 +53,16 @@ test "a trial at a pole is discarded, and a later one decides" {
   ]
 }
 
+test "a pair of parts is bounded by the larger one, on whichever side that is" {
+  (small, large) = ("v = y; u = x; 0", "u = x + 0 * (2*x)^1000; v = y; 0")
+  pair = if each(false, true) { pair_of(small, large) } else { pair_of(large, small) }
+  extents =
+    compare(pair, 128).checks.map(check => (check.tally.extent.degree, check.tally.extent.bits))
+  expect extents[1 + pair.first.part_positions()["u"]] == (1000, 1002)
+  expect extents[1 + pair.first.part_positions()["v"]] == (1, 1)
+  expect extents[0] == (0, 1)
+}
+
 test "each agreement takes a new prime and point, and so does matching the parts" {
   pair = pair_of("u = x + y; u", "v = y + x; v")
   var after_five_points = 0
