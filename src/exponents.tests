@@ -37,5 +37,6 @@ test "other exponents are refused" {
   expect_problem("x^0.5", :not_whole)
   expect_problem("x^(1/0)", :undefined)
   expect_problem("x^9^9^9^9", :too_large)
+  expect_problem("x^(2^600000 * 2^600000)", :too_large)
   expect_problem("x^2^2^64", :too_large)
 }

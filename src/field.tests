@@ -1,6 +1,8 @@
 // The plain version of each operation is the library's, on integers of any size.
 import big { Nat }
 import random
+import sim
+import tasks
 
 fn nat(number: i128) -> Nat { big.Integer.from_i128(number).magnitude }
 
@@ -40,6 +42,12 @@ test "operations match big integers on random numbers" (seed: u64) {
 test "the inverse of 2 is half of one more than the prime" {
   field = Field(i128.max_value())
   expect field.number(field.inverse(field.residue(2))) == 1 << 126
+}
+
+test "a composite modulus stops the program, and never gives a wrong inverse" {
+  field = Field(modulus_floor + 3)
+  sim.allow_panics(1)
+  expect tasks.isolated(() => field.inverse(field.residue(2))) fails tasks.StopReport { .. }
 }
 
 test "inverting numbers together is the same as one at a time" (numbers: List<u64>) {

@@ -61,6 +61,25 @@ test "formulas that are too large for a bound are undecided" with scenarios {
   })
 }
 
+test "a part's line has its own verdict and chance of error" with scenarios {
+  expected = """
+    Named parts:
+      small: probably equal (chance of error at most 2^-242)
+      large: probably equal (chance of error at most 2^-132)
+      vast: undecided (too large)
+      pole: undecided (divides by zero)
+
+    """
+  plain = "small = x; large = x; vast = x; pole = x; x"
+  disguised = "small = x; large = x + 0*x^2^100; vast = x + 0*x^2^200; pole = x + 0/0; x"
+  with_formulas(plain, disguised, () => {
+    for command in ["compare a b", "compare b a"] {
+      output = run_command(command)
+      expect output.exit_code == 0 and output.stdout.ends_with(expected)
+    }
+  })
+}
+
 test "bad input exits with 2" with scenarios {
   with_formulas("x", "x +\n(y", () => {
     expect run_command("compare a b") == refused("b:2:1: this ( is never closed")

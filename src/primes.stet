@@ -19,6 +19,7 @@ fn random_127_bits() -> Natural {
 // Every number below the modulus is equally likely.
 pub fn random_below(modulus: Modulus) -> Natural {
   claim result < modulus
+  claim last random_127_bits returned drawn and drawn == result
 
   loop {
     number = random_127_bits()
@@ -63,6 +64,8 @@ pub fn is_probable_prime(candidate: Modulus) -> Bool {
 }
 
 fn random_base(modulus: Modulus) -> Natural {
+  claim last random_below(modulus) returned drawn and drawn == result
+
   loop {
     base = random_below(modulus)
     if base != 0 { return base }

@@ -38,6 +38,46 @@ test "each bit of a random number is set about half of the time" {
   }
 }
 
+test "each bit of a random number is a different bit of the system's" {
+  for draw in [0x555_5555_5555, 0x333_3333_3333, 0x0f0_f0f0_f0f0] { Random.below.answer_next(draw) }
+  expect random_127_bits()
+    == (i128(0x555_5555_5555) << 84) + (i128(0x333_3333_3333) << 42) + 0x0f0_f0f0_f0f0
+  expect Random.below.calls.map(call => call.args.n) == [1 << 43, 1 << 42, 1 << 42]
+}
+
+test "every bit of a random prime varies, except the first and the last" {
+  drawn = List.filled_by(30, _ => random_prime())
+  for bit in 1..126 {
+    expect 0 < drawn.count(prime => ((prime >> bit) & 1) == 1) < drawn.size
+  }
+}
+
+fn nat(number: i128) -> Nat { big.Integer.from_i128(number).magnitude }
+
+// The textbook definition, which at most a quarter of a composite number's bases meet.
+fn is_strong_probable_prime(modulus: Modulus, base: Natural) -> Bool {
+  var exponent = modulus - 1
+  while exponent % 2 == 0 {
+    exponent /= 2
+    if big.pow_mod(nat(base), nat(exponent), nat(modulus)) == nat(modulus - 1) { return true }
+  }
+
+  big.pow_mod(nat(base), nat(exponent), nat(modulus)) == nat(1)
+}
+
+test "a round follows the definition, on composite numbers that many bases mislead about" {
+  (p, k) = (i128(7_000_000_000_000_002_487), i128(403_389_711_881))
+  modulus = each(p * (2 * p - 1), (6 * k + 1) * (12 * k + 1) * (18 * k + 1))
+  var misleading = 0
+  for base in 2..200 {
+    passes = not shows_composite(Field(modulus), base)
+    expect passes == is_strong_probable_prime(modulus, base)
+    misleading += Int(passes)
+  }
+
+  expect 0 < misleading < 70
+}
+
 // Makes each random number 1, a base that any modulus passes, until it switches to 2. A number
 // takes three draws, and the last has its lowest bits.
 type MisleadingBases { count: Int, draws: Int = 0 }

@@ -15,6 +15,18 @@ test "a report's witnesses read back as they were" (seed: u64) {
   expect read_all(report(pair, comparison), pair) == comparison.witnesses
 }
 
+test "a mismatch between parts with different names reads back" {
+  pair = Pair(parse("u = 1; v = 2; 0"), parse("v = 3; w = 4; 0"))
+  mismatch = Mismatch { subject: :parts(0, 1), first: 1, second: 4 }
+  witness = Witness {
+    point: Point { prime: i128.max_value(), variables: Map() },
+    mismatches: [mismatch],
+  }
+
+  expect witness.reproduces(pair)
+  expect read_all(witness.describe(pair), pair) == [witness]
+}
+
 fn read_lines(lines: Str, prime: i128 = i128.max_value()) -> List<Witness> {
   read_all("{heading}{prime}\n{lines}", Pair(parse("1/x"), parse("x")))
 }
@@ -34,6 +46,11 @@ test "a damaged witness is refused" {
   }
 
   expect read_lines("  part u: 1 != 2") fails Damage { line: 2, problem: :unknown_part }
+  expect read_all("{heading}many", Pair(parse("x"), parse("x"))) fails Damage {
+    line: 1,
+    problem: :bad_prime,
+  }
+
   expect read_lines("  x = 1\n  x = 2") fails Damage { line: 3, problem: :repeated_variable }
   expect read_lines("  formula: 1 != 2") fails Damage { line: 1, problem: :missing_variable }
   expect read_lines("  x = 1") fails Damage { line: 1, problem: :no_mismatch }
