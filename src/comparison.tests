@@ -125,6 +125,28 @@ test "every witness reproduces, also in exact fractions" (seed: u64) {
   }
 }
 
+test "so do the witnesses of named parts, and each part's verdict is right" (seed: u64) {
+  var rng = random.new(seed)
+  first = model.random_chain(edit rng, 4)
+  var second = Map.of_pairs(first.map((name, tree) => (name, disguise(tree, edit rng))))
+  second["u{rng.below(4)}"] = model.random_tree(edit rng, 1)
+  pair = pair_of(model.chain_source(first), model.chain_source(second))
+  comparison = compare(pair, 1)
+
+  at = Map.of(["x", "y"], name => ("{name}", Integer.from_int(rng.below(1 << 62))))
+  (left, right) = (model.exact_parts(first, at), model.exact_parts(second, at))
+  expect comparison.parts().size == 4
+  for index, check in comparison.parts() {
+    expect summary(check.verdict()) == match (left[index], right[index]) {
+      (some(a), some(b)) if a.top.mul(b.bottom) == b.top.mul(a.bottom) => "equal"
+      (some(_), some(_)) => "different"
+      else => "undefined"
+    }
+  }
+
+  expect comparison.witnesses.all(witness => witness.reproduces(pair))
+}
+
 test "any run of tokens is either refused, or isn't different from itself" (seed: u64) {
   var rng = random.new(seed)
   tokens = "x x u β 0 1 2 .5 1e 12345678901 + - * / ^ ( ) u= ; = # \n ² .".split(' ').list()

@@ -1,4 +1,6 @@
+import random
 import scan
+import ./model
 import ./parser { parse }
 
 fn expect_problem(source: Str, problem: Problem) {
@@ -22,6 +24,21 @@ test "an exponent is any constant whose value is whole" {
 test "an exponent may use named parts" {
   parts = "n = 7; u = x + n; m = n / 2 * (n + 1); "
   expect parse(parts + "u^m * x^(m - n)") == parse(parts + "u^28 * x^21")
+}
+
+test "an exponent has its exact value, or is refused for the right reason" (seed: u64) {
+  var rng = random.new(seed)
+  tree = model.random_tree(edit rng, 3)
+  at: Map<Text, Integer> = Map.of_pairs([("x", Integer.from_int(6)), ("y", Integer.from_int(-2))])
+
+  // The long constants on either side have to outlast those that the exponent uses up.
+  (front, back) = ("x = 6; y = -2; 12345678901 * z^9876543210 * z^", " + 23456789012^8765432109")
+  source = "{front}({tree.source()} * 1^7654321098){back}"
+  exact = tree.exact_value(at) else return expect_problem(source, :undefined)
+  division = try exact.top.div_rem_floor(exact.bottom)
+  if not division.remainder.is_zero() { return expect_problem(source, :not_whole) }
+  expect parse(source) == parse(front + division.quotient.decimal() + back)
+  expect parse(source).long_numbers == ["12345678901", "23456789012"]
 }
 
 test "a long chain of named parts is followed once, with no recursion" {
