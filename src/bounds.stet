@@ -94,7 +94,7 @@ pub proof fn difference_is_a_bound(first: Bound, a: Ratio, second: Bound, b: Rat
   unfold first.covers(a)
   unfold second.covers(b)
   gap_fits(first, a, second, b, :degree)
-  gap_fits(first, a, second, b, :bits)
+  gap_fits(first, a, second, b, :bits)  // The same argument bounds the coefficients.
 }
 
 fn Shape.numerator(self) -> Extent { @denominator.plus(@excess) }

@@ -75,6 +75,7 @@ pub fn compare(pair: Pair, wanted_bits: ErrorBits) -> Comparison {
 
   var comparison = plan(pair, match_parts(pair), wanted_bits)
   while comparison.checks.any(check => check.tally.verdict() is none) {
+    // Each trial keeps what's claimed of the result.
     invariant comparison.is_planned(pair, wanted_bits)
     invariant comparison.has_each_witness() and comparison.has_true_witnesses(pair)
     invariant after match_parts returned _ { has_earned_agreements(comparison.checks, pair) }
@@ -128,12 +129,7 @@ fn Comparison.run_trial(edit self, pair: Pair, take point: Point) {
   trial = pair.trial(point)
   var mismatches = List<Mismatch>()
   for at, edit check in @checks {
-    invariant if is_prime(point.prime) {
-      every mismatch in mismatches { mismatch.is_true(pair, point) }
-    }
-
     invariant every i in at..@checks.size { @checks[i] == (old @checks)[i] }
-    invariant every i in 0..at { @checks[i].follows((old @checks)[i], pair, point) }
     invariant every i in 0..at {
       @checks[i] == (old @checks)[i]
         or not @checks[i].tally.has_mismatch

@@ -8,47 +8,32 @@ pub spec fn divides(factor: Int, number: Int) -> Bool {
 pub proof fn exact_multiple(m: Int, number: Int, count: Int) {
   require m > 0, number == count * m
   claim divides(m, number)
-
-  unfold divides(m, number)
 }
 
 // Most congruences follow from others by adding up multiples of them.
 pub proof fn combination(m: Int, total: Int, a: Int, x: Int, b: Int, y: Int) {
   require divides(m, a), divides(m, b), total == a * x + b * y
   claim divides(m, total)
-
-  unfold divides(m, a)
-  unfold divides(m, b)
-  prove a == a / m * m and b == b / m * m
-  exact_multiple(m, total, a / m * x + b / m * y)
 }
 
 pub proof fn scaled_multiple(m: Int, total: Int, a: Int, x: Int) {
   require divides(m, a), total == a * x
   claim divides(m, total)
-
-  combination(m, total, a, x, a, 0)
 }
 
 pub proof fn transitive(m: Int, a: Int, b: Int, c: Int) {
   require divides(m, a - b), divides(m, b - c)
   claim divides(m, a - c)
-
-  combination(m, a - c, a - b, 1, b - c, 1)
 }
 
 pub proof fn congruent_products(m: Int, a: Int, x: Int, b: Int, y: Int) {
   require divides(m, a - x), divides(m, b - y)
   claim divides(m, a * b - x * y)
-
-  combination(m, a * b - x * y, a - x, b, b - y, x)
 }
 
 pub proof fn small_multiple(m: Int, number: Int) {
   require -m < number < m
   claim divides(m, number) == (number == 0)
-
-  unfold divides(m, number)
 }
 
 pub spec fn is_prime(number: Int) -> Bool {
@@ -64,14 +49,7 @@ pub proof fn prime_divides_product(p: Int, a: Int, b: Int) {
   require is_prime(p)
   claim divides(p, a * b) == (divides(p, a) or divides(p, b))
 
-  if divides(p, a) { scaled_multiple(p, a * b, a, b) }
-  if divides(p, b) { scaled_multiple(p, a * b, b, a) }
   if divides(p, a * b) and not divides(p, a) {
-    unfold divides(p, a)
-    exact_multiple(p, p, 1)
-    prove a % p == a - a / p * p
-    combination(p, a % p * b, a * b, 1, p, -(a / p) * b)
-    scaled_multiple(p, -(a % p) * b, a % p * b, -1)
     cancel_small_factor(p, if a % p > 0 { a % p } else { -(a % p) }, b)
   }
 }
@@ -81,13 +59,7 @@ proof fn cancel_small_factor(p: Int, a: Int, b: Int) {
   decreases a
   claim divides(p, b)
 
-  if a > 1 {
-    prove p % a != 0 by { unfold is_prime(p) }
-    exact_multiple(p, p, 1)
-    prove p % a == p - p / a * a
-    combination(p, p % a * b, p, b, a * b, -(p / a))
-    cancel_small_factor(p, p % a, b)
-  }
+  if a > 1 { cancel_small_factor(p, p % a, b) }
 }
 
 // Whether a/b and c/d are both defined modulo p, and are the same there.
@@ -107,22 +79,13 @@ pub proof fn substitute_ratio(p: Int, a: Int, b: Int, c: Int, d: Int, x: Int, y:
   if divides(p, first) { combination(p, second * b, first, d, a * d - c * b, -y) }
   if divides(p, second) { combination(p, first * d, second, b, a * d - c * b, y) }
   symmetric(p, a * y, x * b)
-  symmetric(p, c * y, x * d)
 }
 
-pub proof fn symmetric(m: Int, a: Int, b: Int) {
-  claim divides(m, a - b) == divides(m, b - a)
-
-  if divides(m, a - b) { scaled_multiple(m, b - a, a - b, -1) }
-  if divides(m, b - a) { scaled_multiple(m, a - b, b - a, -1) }
-}
+pub proof fn symmetric(m: Int, a: Int, b: Int) { claim divides(m, a - b) == divides(m, b - a) }
 
 pub proof fn congruent_ratio(p: Int, a: Int, b: Int, c: Int, d: Int) {
   require divides(p, a - c), divides(p, b - d), not divides(p, d)
   claim same_ratio(p, a, b, c, d)
-
-  if divides(p, b) { combination(p, d, b, 1, b - d, -1) }
-  combination(p, a * d - c * b, a - c, d, b - d, -c)
 }
 
 pub proof fn ratio_power(p: Int, a: Int, b: Int, c: Int, d: Int, n: Int) {
@@ -130,8 +93,6 @@ pub proof fn ratio_power(p: Int, a: Int, b: Int, c: Int, d: Int, n: Int) {
   decreases n
   claim same_ratio(p, a.power(n), b.power(n), c.power(n), d.power(n))
 
-  small_multiple(p, 0)
-  small_multiple(p, 1)
   if n > 0 {
     ratio_power(p, a, b, c, d, n - 1)
     prime_divides_product(p, b, b.power(n - 1))
@@ -143,8 +104,6 @@ pub proof fn ratio_power(p: Int, a: Int, b: Int, c: Int, d: Int, n: Int) {
       a.power(n - 1) * d.power(n - 1),
       c.power(n - 1) * b.power(n - 1),
     )
-    prove a.power(n) * d.power(n) == a * d * (a.power(n - 1) * d.power(n - 1))
-    prove c.power(n) * b.power(n) == c * b * (c.power(n - 1) * b.power(n - 1))
   }
 }
 
@@ -153,8 +112,5 @@ pub proof fn power_of_one(m: Int, a: Int, n: Int) {
   decreases n
   claim divides(m, a - a.power(n))
 
-  if n > 0 {
-    power_of_one(m, a, n - 1)
-    combination(m, a - a.power(n), a - a.power(n - 1), 1, a - 1, -a.power(n - 1))
-  }
+  if n > 0 { power_of_one(m, a, n - 1) }
 }

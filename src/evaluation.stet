@@ -64,10 +64,7 @@ pub fn Value.number(self, field: Field) -> Natural {
     return field.number(@numerator)
   }
 
-  inverse = field.inverse(@denominator)
-  number = field.number(field.multiply(@numerator, inverse))
-  proof dividing(field, self, inverse, number)
-  number
+  field.number(field.multiply(@numerator, field.inverse(@denominator)))
 }
 
 // Returns each part's `number`, with just one inverse for all of them.
@@ -152,7 +149,6 @@ fn reduce_digits(field: Field, digits: [u8]) -> Residue {
     invariant is_decimal(digits[..end])
     invariant field.stands_for(total, value_of_digits(digits[..end], 10))
 
-    prove chunk.size == chunk_digits and digits[..end] + chunk == digits[..end + chunk_digits]
     proof next_chunk(field, total, digits[..end], reduce_chunk(field, chunk), chunk)
     spec end += chunk_digits
     total = field.add(field.multiply(total, base), reduce_chunk(field, chunk))

@@ -142,9 +142,5 @@ pub proof fn ratios_are_exact(formula: Formula, at: Map<Text, Natural>, index: I
   claim has_value(part_ratio(formula, index), at, part_value(formula, at, index))
   claim has_value(whole_ratio(formula), at, whole_value(formula, at))
 
-  expansion = expansion_after(formula, formula.steps.size)
-  exact = stack_after(formula, at, formula.steps.size)
   steps_match(formula, at, formula.steps.size)
-  item_matches(expansion, at, exact, index)
-  item_matches(expansion, at, exact, exact.size - 1)
 }

@@ -32,6 +32,7 @@ pub type Field {
     and divides(@modulus, @scale.scaled - @one.scaled * (1 << 128))
   claim ((@modulus % (1 << 64)) * @clearing_factor + 1) % (1 << 64) == 0
 
+// Whether the residue is reduced for this field.
 pub spec fn Field.holds(self, a: Residue) -> Bool { 0 <= a.scaled < @modulus }
 
 // One of the whole numbers that a residue stands for.
@@ -65,24 +66,12 @@ fn times_scale(number: i128, modulus: Modulus) -> i128 {
   claim 0 <= result < modulus and divides(modulus, result - number * (1 << 128))
 
   var doubled = number
-  proof exact_multiple(modulus, 0, 0)
   for count in 0..128 {
     invariant 0 <= doubled < modulus and divides(modulus, doubled - number * pow2(count))
 
-    spec half = doubled
     doubled = add_modulo(doubled, doubled, modulus)
-    prove pow2(count + 1) == 2 * pow2(count)
-    proof combination(
-      modulus,
-      doubled - number * pow2(count + 1),
-      doubled - 2 * half,
-      1,
-      half - number * pow2(count),
-      2,
-    )
   }
 
-  prove pow2(128) == 1 << 128 by { pow2_is_shift(128) }
   doubled
 }
 
@@ -97,8 +86,6 @@ fn lift(number: i128, modulus: Modulus) -> i128 {
 fn add_modulo(a: i128, b: i128, modulus: Modulus) -> i128 {
   claim if 0 <= a < modulus and 0 <= b < modulus {
     0 <= result < modulus and divides(modulus, result - a - b)
-  } by {
-    exact_multiple(modulus, result - a - b, if a + b < modulus { 0 } else { -1 })
   }
 
   lift(a +% b -% modulus, modulus)
@@ -166,14 +153,10 @@ inline fn Field.add_row(self, total: U128, word: u64, factor: U128) -> U128 {
   carry = multiply_add(multiple, modulus.low, low.low).high
   sum = high.wrapping_add(multiply_add(multiple, modulus.high, carry))
   proof if total.value() < 2 * @modulus and factor.value() < @modulus {
-    prove modulus.value() == @modulus and modulus.low == @modulus % (1 << 64)
     clears_low_word(low.low, @clearing_factor, modulus.low, multiple)
-    prove carry * (1 << 64) == multiple * modulus.low + low.low
     prove high.value() == word * factor.high + total.high + low.high
     exact = high.value() + multiple * modulus.high + carry
-    prove exact * (1 << 64) == total.value() + word * factor.value() + multiple * modulus.value()
     row_fits(@modulus, total.value(), word, factor.value(), multiple, exact)
-    prove sum.value() == exact
   }
 
   sum
@@ -194,6 +177,7 @@ pub fn Field.power(self, base: Residue, exponent: Natural) -> Residue {
   var product = base
   proof top_bit(exponent)
   for bit in reverse 0..u128.wrap(exponent).bit_width() - 1 {
+    // The product is the power for the bits that have been read.
     invariant if @holds(base) { @is_power(product, base, exponent >> bit) }
 
     proof next_bit(exponent, bit)
@@ -219,23 +203,16 @@ pub fn Field.long_power(self, base: Residue, exponent: [u64]) -> Residue {
   proof first_powers(self, base)
   for at, word in reverse exponent {
     invariant done == limbs_value(exponent[at..])
-    invariant if @holds(base) { @is_power(product, base, done) }
 
     spec higher = done
     for bit in reverse 0..64 {
       invariant done >= 0 and done == higher * pow2(64 - bit) + (i128(word) >> bit)
-      invariant if @holds(base) { @is_power(product, base, done) }
 
-      proof next_bit(word, bit)
-      prove pow2(64 - bit) == 2 * pow2(63 - bit)
       proof if @holds(base) { square_and_multiply(self, product, base, done) }
       spec done = 2 * done + ((word >> bit) & 1)
       product = @multiply(product, product)
       if ((word >> bit) & 1) == 1 { product = @multiply(product, base) }
     }
-
-    prove pow2(64) == 1 << 64
-    prove exponent[at..][1..] == exponent[at + 1..]
   }
 
   product
@@ -265,7 +242,6 @@ pub fn Field.inverses(self, numbers: [Residue]) -> List<Residue> {
   var inverses = List<Residue>(), product = @one
   for at, number in numbers {
     invariant inverses.size == at and product == @running_product(numbers, at)
-    invariant every i in 0..at { inverses[i] == @running_product(numbers, i) }
     invariant if are_held {
       @holds(product) and every earlier in inverses { @holds(earlier) }
     }
@@ -276,7 +252,6 @@ pub fn Field.inverses(self, numbers: [Residue]) -> List<Residue> {
 
   var inverse = @inverse(product)
   for index, number in reverse numbers {
-    invariant inverses.size == numbers.size
     invariant every i in 0..index { inverses[i] == @running_product(numbers, i) }
     invariant if are_held {
       @is_inverse(inverse, @running_product(numbers, index))

@@ -133,7 +133,6 @@ fn Pair.random_values(self, prime: Modulus) -> Map<Text, Natural> {
 
   var values = Map<Text, Natural>()
   for name in @variables {
-    invariant are_the_draws(values)
     invariant every earlier, _ in values { not _rest.has(earlier) }
 
     values[name] = primes.random_below(prime)

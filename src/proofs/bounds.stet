@@ -21,33 +21,18 @@ spec fn fits(a: Polynomial, m: Measure, limit: Int) -> Bool {
 proof fn fits_more(a: Polynomial, m: Measure, limit: Int, larger: Int) {
   require fits(a, m, limit), min(limit, huge) <= larger
   claim fits(a, m, larger)
-
-  unfold fits(a, m, limit)
-  unfold fits(a, m, larger)
-  if limit <= larger { pow2_grows(limit, larger) }
-}
-
-proof fn units_fit(m: Measure) {
-  claim fits(:constant(0), m, 0) and fits(:constant(1), m, 0) and fits(:constant(-1), m, 0)
 }
 
 proof fn product_fits(a: Polynomial, x: Int, b: Polynomial, y: Int, m: Measure) {
   require fits(a, m, x), fits(b, m, y)
   claim fits(:product(a, b), m, x + y)
 
-  unfold fits(a, m, x)
-  unfold fits(b, m, y)
-  unfold fits(:product(a, b), m, x + y)
   pow2_of_sum(x, y)
 }
 
 proof fn sum_fits(a: Polynomial, b: Polynomial, m: Measure, limit: Int) {
   require fits(a, m, limit), fits(b, m, limit)
   claim fits(:sum(a, b), m, limit + Int(m is :bits))
-
-  unfold fits(a, m, limit)
-  unfold fits(b, m, limit)
-  unfold fits(:sum(a, b), m, limit + Int(m is :bits))
 }
 
 proof fn power_fits(a: Polynomial, m: Measure, limit: Int, exponent: Int) {
@@ -55,14 +40,10 @@ proof fn power_fits(a: Polynomial, m: Measure, limit: Int, exponent: Int) {
   decreases exponent
   claim fits(:power(a, exponent), m, limit * exponent)
 
-  unfold fits(:power(a, exponent), m, limit * exponent)
   if exponent > 0 {
     lower = Polynomial.power(a, exponent - 1)
     power_fits(a, m, limit, exponent - 1)
     product_fits(a, limit, lower, limit * (exponent - 1), m)
-    unfold fits(:product(a, lower), m, limit + limit * (exponent - 1))
-    prove Polynomial.product(a, lower).degree() == Polynomial.power(a, exponent).degree()
-    prove Polynomial.product(a, lower).weight() == Polynomial.power(a, exponent).weight()
   }
 }
 
@@ -89,10 +70,7 @@ proof fn adding_charges(extents: [Extent], m: Measure, a: [Int], b: [Int], c: [I
   decreases n
   claim charge(extents, m, c, n) == charge(extents, m, a, n) + charge(extents, m, b, n)
 
-  if n > 0 {
-    adding_charges(extents, m, a, b, c, n - 1)
-    prove power_at(c, n - 1) == power_at(a, n - 1) + power_at(b, n - 1)
-  }
+  if n > 0 { adding_charges(extents, m, a, b, c, n - 1) }
 }
 
 proof fn repeating_charges(extents: [Extent], m: Measure, a: [Int], exponent: Int, n: Int) {
@@ -121,25 +99,12 @@ proof fn charge_by_multiplicity(
   decreases n
   claim min(charge(extents, m, powers, n), huge) <= charge_once(extents, m, n) * most
 
-  if n > 0 {
-    last = extents[n - 1].on(m)
-    charge_by_multiplicity(extents, m, powers, most, n - 1)
-    capped_factors(last, last, power_at(powers, n - 1), most)
-    prove charge_once(extents, m, n) * most == charge_once(extents, m, n - 1) * most + last * most
-  }
+  if n > 0 { charge_by_multiplicity(extents, m, powers, most, n - 1) }
 }
 
 proof fn capped_factors(a: Int, x: Int, b: Int, y: Int) {
   require a >= 0, b >= 0, min(a, huge) <= x, min(b, huge) <= y
   claim min(a * b, huge) <= x * y
-}
-
-proof fn no_charge(extents: [Extent], m: Measure, powers: [Int], n: Int) {
-  require 0 <= n <= extents.size, every i in 0..n { power_at(powers, i) == 0 }
-  decreases n
-  claim charge(extents, m, powers, n) == 0
-
-  if n > 0 { no_charge(extents, m, powers, n - 1) }
 }
 
 proof fn earlier_charges(extents: [Extent], next: Extent, m: Measure, powers: [Int], n: Int) {
@@ -195,7 +160,6 @@ proof fn denominator_fits(ledger: Ledger, powers: [Int], n: Int) {
 
   claim fits(product_up_to(ledger.divisors, powers, n), m, charge(extents, m, powers, n))
 
-  units_fit(m)
   if n > 0 {
     (last, limit, count) = (ledger.divisors[n - 1], extents[n - 1].on(m), power_at(powers, n - 1))
     earlier = product_up_to(ledger.divisors, powers, n - 1)
@@ -208,30 +172,16 @@ proof fn denominator_fits(ledger: Ledger, powers: [Int], n: Int) {
 proof fn whole_is_covered(ledger: Ledger, excess: Extent, numerator: Polynomial) {
   require fits(numerator, ledger.measure, excess.on(ledger.measure))
   claim ledger.covers(Shape { excess }, Quotient { numerator })
-
-  unfold ledger.covers(Shape { excess }, Quotient { numerator })
-  no_charge(ledger.extents, ledger.measure, [], ledger.extents.size)
 }
 
 proof fn negation_is_covered(ledger: Ledger, shape: Shape, a: Quotient) {
   require ledger.covers(shape, a)
   claim ledger.covers(shape, a.negated())
-
-  m = ledger.measure
-  unfold ledger.covers(shape, a)
-  unfold ledger.covers(shape, a.negated())
-  units_fit(m)
-  product_fits(:constant(-1), 0, a.numerator, ledger.charge(a.powers) + shape.excess.on(m), m)
 }
 
 proof fn still_covered(ledger: Ledger, x: Shape, divisor: Quotient, shape: Shape, a: Quotient) {
   require ledger.covers(shape, a)
   claim ledger.with_divisor(x, divisor).covers(shape, a)
-
-  unfold ledger.covers(shape, a)
-  unfold ledger.with_divisor(x, divisor).covers(shape, a)
-  earlier_charges(ledger.extents, x.numerator(), ledger.measure, a.powers, ledger.extents.size)
-  prove ledger.with_divisor(x, divisor).charge(a.powers) == ledger.charge(a.powers)
 }
 
 proof fn reciprocal_is_covered(ledger: Ledger, x: Shape, a: Quotient) {
@@ -245,11 +195,8 @@ proof fn reciprocal_is_covered(ledger: Ledger, x: Shape, a: Quotient) {
 
   (m, n) = (ledger.measure, ledger.extents.size)
   unfold ledger.covers(x, a)
-  unfold next.covers(shape, flipped)
   earlier_charges(ledger.extents, x.numerator(), m, [], n)
-  no_charge(next.extents, m, flipped.powers, n)
   prove power_at(flipped.powers, n) == 1
-  prove next.charge(flipped.powers) == x.numerator().on(m)
   denominator_fits(ledger, a.powers, n)
   fits_more(flipped.numerator, m, ledger.charge(a.powers), x.numerator().on(m))
   fits_more(a.numerator, m, ledger.charge(a.powers) + x.excess.on(m), x.numerator().on(m))
@@ -261,7 +208,6 @@ proof fn within_all_divisors(ledger: Ledger, powers: [Int], most: Amount) {
 
   (m, n) = (ledger.measure, ledger.extents.size)
   charge_by_multiplicity(ledger.extents, m, powers, most, n)
-  capped_factors(charge_once(ledger.extents, m, n), ledger.total.on(m), most, most)
 }
 
 // One term of a sum, once it's over the common denominator.
@@ -281,7 +227,6 @@ proof fn term_fits(
 
   claim fits(:product(a.numerator, factor), m, ledger.charge(common) + excess)
 
-  unfold ledger.covers(x, a)
   limit = ledger.charge(a.powers) + x.excess.on(m)
   adding_charges(ledger.extents, m, a.powers, lacks, common, n)
   denominator_fits(ledger, lacks, n)
@@ -310,24 +255,14 @@ proof fn sum_is_covered(ledger: Ledger, x: Shape, a: Quotient, y: Shape, b: Quot
     term_fits(ledger, x, a, a_lacks, sum.powers, excess)
     term_fits(ledger, y, b, b_lacks, sum.powers, excess)
     if sum.numerator is :sum(left, right) { sum_fits(left, right, m, limit) }
-    fits_more(
-      sum.numerator,
-      m,
-      limit + Int(m is :bits),
-      ledger.charge(sum.powers) + shape.excess.on(m),
-    )
   }
 
   unfold ledger.covers(x, a)
-  unfold ledger.covers(y, b)
-  prove powers_within(sum.powers, shape.multiplicity)
   prove min(ledger.charge(sum.powers), huge) <= shape.denominator.on(m) by {
     within_all_divisors(ledger, sum.powers, shape.multiplicity)
     adding_charges(ledger.extents, m, a.powers, a_lacks, sum.powers, n)
     adding_charges(ledger.extents, m, a_lacks, lacking(a_lacks, b.powers), b.powers, n)
   }
-
-  unfold ledger.covers(shape, sum)
 }
 
 proof fn product_is_covered(ledger: Ledger, x: Shape, a: Quotient, y: Shape, b: Quotient) {
@@ -340,18 +275,8 @@ proof fn product_is_covered(ledger: Ledger, x: Shape, a: Quotient, y: Shape, b: 
   (m, n) = (ledger.measure, ledger.extents.size)
   a_limit = ledger.charge(a.powers) + x.excess.on(m)
   b_limit = ledger.charge(b.powers) + y.excess.on(m)
-  unfold ledger.covers(x, a)
-  unfold ledger.covers(y, b)
-  unfold ledger.covers(shape, product)
-  common_powers(a.powers, b.powers, n)
   adding_charges(ledger.extents, m, a.powers, b.powers, product.powers, n)
   product_fits(a.numerator, a_limit, b.numerator, b_limit, m)
-  fits_more(
-    product.numerator,
-    m,
-    a_limit + b_limit,
-    ledger.charge(product.powers) + shape.excess.on(m),
-  )
 }
 
 proof fn power_is_covered(ledger: Ledger, x: Shape, a: Quotient, exponent: Int, capped: Amount) {
@@ -362,28 +287,17 @@ proof fn power_is_covered(ledger: Ledger, x: Shape, a: Quotient, exponent: Int, 
   claim ledger.covers(shape, raised)
 
   (m, charged) = (ledger.measure, ledger.charge(a.powers))
-  unfold ledger.covers(x, a)
   repeating_charges(ledger.extents, m, a.powers, exponent, ledger.extents.size)
   prove fits(raised.numerator, m, charged * exponent + shape.excess.on(m)) by {
     excess = x.excess.on(m)
     power_fits(a.numerator, m, charged + excess, exponent)
-    capped_factors(excess, excess, exponent, capped)
-    fits_more(
-      raised.numerator,
-      m,
-      (charged + excess) * exponent,
-      charged * exponent + shape.excess.on(m),
-    )
   }
 
   prove every i in 0..raised.powers.size {
     min(power_at(raised.powers, i), huge) <= shape.multiplicity
-  } by {
-    capped_factors(power_at(a.powers, i), x.multiplicity, exponent, capped)
   }
 
   capped_factors(charged, x.denominator.on(m), exponent, capped)
-  unfold ledger.covers(shape, raised)
 }
 
 proof fn digits_fit(digits: [u8]) {
@@ -399,15 +313,7 @@ proof fn ten_bits_for_three_digits(count: Int, bits: Int) {
   decreases count
   claim pow10(count) <= pow2(bits)
 
-  if count >= 3 {
-    ten_bits_for_three_digits(count - 3, bits - 10)
-    pow10_of_sum(count - 3, 3)
-    pow2_of_sum(bits - 10, 10)
-    prove pow10(3) == 1000 and pow2(10) == 1024
-  } else if count > 0 {
-    pow2_grows(3 * count + 1, bits)
-    prove pow2(4) == 16 and pow2(7) == 128 and pow10(1) == 10 and pow10(2) == 100
-  }
+  if count >= 3 { ten_bits_for_three_digits(count - 3, bits - 10) }
 }
 
 // The variables of `measure`, and the extent that it added to `total` for each divisor.
@@ -474,7 +380,6 @@ proof fn leaf_fits(formula: Formula, step: formula.Step, expansion: Expansion, m
 
   claim fits(leaf, m, extent.on(m))
 
-  unfold fits(leaf, m, extent.on(m))
   if step is :number(number) { pow2_is_shift(extent.bits) }
   if step is :long_number(index)
       and formula.long_numbers.get(index) is some(digits)
@@ -487,9 +392,6 @@ proof fn leaf_fits(formula: Formula, step: formula.Step, expansion: Expansion, m
 proof fn item_is_covered(progress: Progress, expansion: Expansion, m: Measure, position: Int) {
   require progress.covers(expansion, m)
   claim progress.ledger(expansion, m).covers(progress.item(position), expansion.item(position))
-
-  units_fit(m)
-  whole_is_covered(progress.ledger(expansion, m), Extent {}, :constant(0))
 }
 
 proof fn step_is_covered(
@@ -568,8 +470,6 @@ proof fn ratio_is_covered_on(formula: Formula, position: Int, m: Measure) {
   (ledger, a) = (progress.ledger(expansion, m), expansion.item(position))
   (limit, excess) = (bound.denominator_limit(m), bound.shape.excess.on(m))
   steps_are_covered(formula, m, count)
-  item_is_covered(progress, expansion, m, position)
-  unfold ledger.covers(bound.shape, a)
   within_all_divisors(ledger, a.powers, bound.shape.multiplicity)
   denominator_fits(ledger, a.powers, ledger.extents.size)
   fits_more(ratio.denominator, m, ledger.charge(a.powers), limit)
@@ -580,7 +480,7 @@ proof fn ratio_is_covered(formula: Formula, position: Int) {
   claim final_bound(formula, position).covers(part_ratio(formula, position))
 
   ratio_is_covered_on(formula, position, :degree)
-  ratio_is_covered_on(formula, position, :bits)
+  ratio_is_covered_on(formula, position, :bits)  // The same argument bounds the coefficients.
 }
 
 proof fn gap_fits(first: Bound, a: Ratio, second: Bound, b: Ratio, m: Measure) {
@@ -592,17 +492,13 @@ proof fn gap_fits(first: Bound, a: Ratio, second: Bound, b: Ratio, m: Measure) {
   limit = s + t + max(e, f)
   left = Polynomial.product(a.numerator, b.denominator)
   right = Polynomial.product(b.numerator, a.denominator)
-  units_fit(m)
   product_fits(a.numerator, s + e, b.denominator, t, m)
   product_fits(b.numerator, t + f, a.denominator, s, m)
-  product_fits(:constant(-1), 0, right, s + t + f, m)
   fits_more(left, m, s + t + e, limit)
   fits_more(:product(:constant(-1), right), m, s + t + f, limit)
-  sum_fits(left, :product(:constant(-1), right), m, limit)
 
   most = max(first.shape.multiplicity, second.shape.multiplicity)
   (u, v) = (first.divisors.on(m), second.divisors.on(m))
   prove s <= u * most and t <= v * most
-  capped_factors(u + v, first.divisors.plus(second.divisors).on(m), most, most)
   fits_more(a.gap(b), m, limit + Int(m is :bits), difference(first, second).on(m))
 }

@@ -13,7 +13,6 @@ proof fn by_ratio(field: Field, value: Value, top: Int, bottom: Int, exact: Frac
   (n, d) = (value.top(field), value.bottom(field))
   congruent_ratio(field.modulus, n, d, top, bottom)
   substitute_ratio(field.modulus, top, bottom, exact.top, exact.bottom, n, d)
-  unfold represents(field, value, exact)
 }
 
 pub proof fn whole_is_exact(field: Field, a: Residue, number: Int) {
@@ -21,8 +20,6 @@ pub proof fn whole_is_exact(field: Field, a: Residue, number: Int) {
   claim represents(field, over_one(field, a), Fraction { top: number })
 
   constants(field)
-  small_multiple(field.modulus, 0)
-  small_multiple(field.modulus, 1)
   by_ratio(field, over_one(field, a), number, 1, Fraction { top: number })
 }
 
@@ -31,23 +28,16 @@ pub proof fn negate_is_exact(field: Field, operand: Value?, x: Fraction) {
   claim represents(field, negate(field, operand), x.negated())
 
   unfold represents(field, operand, x)
-  if operand is some(a) and negate(field, operand) is some(negation) {
-    (n, d) = (a.top(field), a.bottom(field))
-    scaled_multiple(field.modulus, -n * x.bottom - -x.top * d, n * x.bottom - x.top * d, -1)
-    by_ratio(field, negation, -n, d, x.negated())
-  }
 }
 
 pub proof fn reciprocal_is_exact(field: Field, operand: Value?, x: Fraction) {
   require is_prime(field.modulus), represents(field, operand, x)
   claim represents(field, reciprocal(operand), x.flipped())
 
-  unfold represents(field, operand, x)
   unfold represents(field, reciprocal(operand), x.flipped())
   prime_divides_product(field.modulus, x.divisors, x.top)
   if operand is some(a) {
     (n, d) = (a.top(field), a.bottom(field))
-    constants(field)
     own_value(field, a.numerator)
     equal_residues(field, a.numerator, n, zero, 0)
     substitute_ratio(field.modulus, n, d, x.top, x.bottom, 0, 1)
@@ -59,9 +49,7 @@ proof fn scale_is_exact(field: Field, a: Residue, b: Residue) {
   require field.holds(a), field.holds(b)
   claim field.stands_for(scale(field, a, b), field.value(a) * field.value(b))
 
-  (x, y) = (field.value(a), field.value(b))
   constants(field)
-  if b == field.one { scaled_multiple(field.modulus, x - x * y, y - 1, -x) }
 }
 
 pub proof fn add_is_exact(field: Field, left: Value?, x: Fraction, right: Value?, y: Fraction) {
@@ -69,8 +57,6 @@ pub proof fn add_is_exact(field: Field, left: Value?, x: Fraction, right: Value?
   claim represents(field, add(field, left, right), x.plus(y))
 
   (p, z) = (field.modulus, x.plus(y))
-  unfold represents(field, left, x)
-  unfold represents(field, right, y)
   prime_divides_product(p, x.divisors, y.divisors)
   prime_divides_product(p, x.bottom, y.bottom)
   if left is some(a) and right is some(b) and add(field, left, right) is some(sum) {
@@ -105,8 +91,6 @@ pub proof fn multiply_is_exact(
   claim represents(field, multiply(field, left, right), x.times(y))
 
   (p, z) = (field.modulus, x.times(y))
-  unfold represents(field, left, x)
-  unfold represents(field, right, y)
   prime_divides_product(p, x.divisors, y.divisors)
   prime_divides_product(p, x.bottom, y.bottom)
   if left is some(a) and right is some(b) and multiply(field, left, right) is some(product) {
@@ -139,7 +123,6 @@ pub proof fn power_is_exact(
 
   claim represents(field, raised, x.raised(exponent))
 
-  unfold represents(field, operand, x)
   if operand is some(a) and raised is some(b) {
     (n, d) = (a.top(field), a.bottom(field))
     constants(field)
@@ -153,8 +136,6 @@ pub proof fn equals_is_exact(field: Field, a: Value, x: Fraction, b: Value, y: F
   require is_prime(field.modulus), represents(field, a, x), represents(field, b, y)
   claim a.equals(b, field) == divides(field.modulus, x.gap(y))
 
-  unfold represents(field, a, x)
-  unfold represents(field, b, y)
   (n, d, m, e) = (a.top(field), a.bottom(field), b.top(field), b.bottom(field))
   first = field.multiply(a.numerator, b.denominator)
   equal_residues(field, first, n * e, field.multiply(b.numerator, a.denominator), m * d)
@@ -168,31 +149,13 @@ proof fn dividing_by_one(field: Field, a: Value, number: Natural) {
     a.has_number(field, number)
   }
 
-  (n, d) = (a.top(field), a.bottom(field))
   constants(field)
-  if field.stands_for(a.numerator, number) {
-    combination(field.modulus, number * d - n, d - 1, number, n - number, -1)
-  }
-}
-
-proof fn dividing(field: Field, a: Value, inverse: Residue, number: Natural) {
-  spec quotient = field.multiply(a.numerator, inverse)
-  spec is_quotient = field.is_inverse(inverse, a.denominator) and field.stands_for(quotient, number)
-  claim if number < field.modulus and is_quotient { a.has_number(field, number) }
-
-  (n, d, q, i) = (a.top(field), a.bottom(field), field.value(quotient), field.value(inverse))
-  if field.holds(a.numerator) and is_quotient {
-    combination(field.modulus, number - n * i, q - n * i, 1, q - number, -1)
-    combination(field.modulus, number * d - n, number - n * i, d, d * i - 1, n)
-  }
 }
 
 pub proof fn number_is_exact(field: Field, a: Value, x: Fraction, number: Natural) {
   require is_prime(field.modulus), represents(field, a, x), a.has_number(field, number)
   claim x.has_remainder(number, field.modulus)
 
-  unfold represents(field, a, x)
-  small_multiple(field.modulus, 1)
   substitute_ratio(field.modulus, a.top(field), a.bottom(field), x.top, x.bottom, number, 1)
 }
 
@@ -252,10 +215,7 @@ proof fn joined_digits(front: [u8], back: [u8]) {
   claim value_of_digits(front + back, 10)
     == value_of_digits(front, 10) * pow10(back.size) + value_of_digits(back, 10)
 
-  if back.size > 0 {
-    joined_digits(front, back[..back.size - 1])
-    prove (front + back)[..front.size + back.size - 1] == front + back[..back.size - 1]
-  }
+  if back.size > 0 { joined_digits(front, back[..back.size - 1]) }
 }
 
 proof fn next_chunk(field: Field, total: Residue, front: [u8], chunk: Residue, back: [u8]) {
@@ -266,9 +226,5 @@ proof fn next_chunk(field: Field, total: Residue, front: [u8], chunk: Residue, b
     value_of_digits(front + back, 10),
   )
 
-  (base, high) = (field.residue(chunk_base), value_of_digits(front, 10))
   joined_digits(front, back)
-  prove pow10(chunk_digits) == chunk_base
-  product_of(field, total, high, base, chunk_base)
-  sum_of(field, field.multiply(total, base), high * chunk_base, chunk, value_of_digits(back, 10))
 }

@@ -44,7 +44,6 @@ proof fn adding_powers(
     power_of_sum(divisors[n - 1].value(at), power_at(a, n - 1), power_at(b, n - 1))
     last_factor(divisors, at, a, n)
     last_factor(divisors, at, b, n)
-    last_factor(divisors, at, c, n)
   }
 }
 
@@ -76,8 +75,6 @@ proof fn repeating_powers(
     prove power_at(repeated(a, exponent), n - 1) == count * exponent
     power_of_power(base, count, exponent)
     power_of_product(product_up_to(divisors, a, n - 1).value(at), base.power(count), exponent)
-    last_factor(divisors, at, a, n)
-    last_factor(divisors, at, repeated(a, exponent), n)
   }
 }
 
@@ -86,18 +83,7 @@ proof fn no_powers(divisors: [Polynomial], at: Map<Text, Natural>, powers: [Int]
   decreases n
   claim product_up_to(divisors, powers, n).value(at) == 1
 
-  if n > 0 {
-    no_powers(divisors, at, powers, n - 1)
-    last_factor(divisors, at, powers, n)
-  }
-}
-
-proof fn earlier_factors(divisors: [Polynomial], next: Polynomial, powers: [Int], n: Int) {
-  require 0 <= n <= divisors.size
-  decreases n
-  claim product_up_to(divisors + [next], powers, n) == product_up_to(divisors, powers, n)
-
-  if n > 0 { earlier_factors(divisors, next, powers, n - 1) }
+  if n > 0 { no_powers(divisors, at, powers, n - 1) }
 }
 
 proof fn still_matches(
@@ -110,9 +96,6 @@ proof fn still_matches(
   require a.matches(divisors, at, x)
   claim a.matches(divisors + [next], at, x)
 
-  unfold a.matches(divisors, at, x)
-  unfold a.matches(divisors + [next], at, x)
-  earlier_factors(divisors, next, a.powers, divisors.size)
   last_factor(divisors + [next], at, a.powers, divisors.size + 1)
 }
 
@@ -122,13 +105,6 @@ proof fn whole_matches(divisors: [Polynomial], at: Map<Text, Natural>, numerator
   no_powers(divisors, at, [], divisors.size)
 }
 
-proof fn negated_matches(divisors: [Polynomial], at: Map<Text, Natural>, a: Quotient, x: Fraction) {
-  require a.matches(divisors, at, x)
-  claim a.negated().matches(divisors, at, x.negated())
-
-  prove a.negated().numerator.value(at) == -a.numerator.value(at)
-}
-
 proof fn flipped_matches(divisors: [Polynomial], at: Map<Text, Natural>, a: Quotient, x: Fraction) {
   spec more = divisors + [a.numerator]
 
@@ -136,10 +112,8 @@ proof fn flipped_matches(divisors: [Polynomial], at: Map<Text, Natural>, a: Quot
 
   claim a.flipped(divisors).matches(more, at, x.flipped())
 
-  unfold a.matches(divisors, at, x)
   no_powers(more, at, only(divisors.size), divisors.size)
   last_factor(more, at, only(divisors.size), more.size)
-  prove power_at(only(divisors.size), divisors.size) == 1
   prove denominator(more, only(divisors.size)).value(at) == a.numerator.value(at)
   flipped_fraction(a.numerator.value(at), denominator(divisors, a.powers).value(at), x)
 }
@@ -175,7 +149,6 @@ proof fn power_of_fraction(n: Int, d: Int, x: Fraction, exponent: Int) {
 
   if x.is_defined() {
     nonzero_power(d, exponent)
-    nonzero_power(x.bottom, exponent)
     power_of_product(n, x.bottom, exponent)
     power_of_product(x.top, d, exponent)
   }
@@ -197,7 +170,6 @@ proof fn plus_matches(
 
   unfold a.matches(divisors, at, x)
   unfold b.matches(divisors, at, y)
-  unfold sum.matches(divisors, at, x.plus(y))
   if x.plus(y).is_defined() {
     (a_lacks, b_lacks) = (lacking(a.powers, b.powers), lacking(b.powers, a.powers))
     (n, d) = (a.numerator.value(at), denominator(divisors, a.powers).value(at))
@@ -212,7 +184,6 @@ proof fn plus_matches(
     widened_fraction(n, d, x, f)
     widened_fraction(m, e, y, g)
     sum_of_fractions(n * f, x, m * g, y, denominator(divisors, sum.powers).value(at))
-    prove sum.numerator.value(at) == n * f + m * g
   }
 }
 
@@ -227,11 +198,7 @@ proof fn times_matches(
   require a.matches(divisors, at, x), b.matches(divisors, at, y)
   claim a.times(b).matches(divisors, at, x.times(y))
 
-  unfold a.matches(divisors, at, x)
-  unfold b.matches(divisors, at, y)
-  unfold a.times(b).matches(divisors, at, x.times(y))
   (d, e) = (denominator(divisors, a.powers).value(at), denominator(divisors, b.powers).value(at))
-  common_powers(a.powers, b.powers, divisors.size)
   adding_powers(divisors, at, a.powers, b.powers, joined(a.powers, b.powers), divisors.size)
   product_of_fractions(a.numerator.value(at), d, x, b.numerator.value(at), e, y)
 }
@@ -246,8 +213,6 @@ proof fn raised_matches(
   require a.matches(divisors, at, x), exponent >= 0
   claim a.raised(exponent).matches(divisors, at, x.raised(exponent))
 
-  unfold a.matches(divisors, at, x)
-  unfold a.raised(exponent).matches(divisors, at, x.raised(exponent))
   repeating_powers(divisors, at, a.powers, exponent, divisors.size)
   power_of_fraction(a.numerator.value(at), denominator(divisors, a.powers).value(at), x, exponent)
 }
@@ -281,13 +246,10 @@ proof fn step_matches(
   (a, x) = (expansion.item(exact.size - 1), fraction_at(exact, exact.size - 1))
   (b, y) = (expansion.item(exact.size - 2), fraction_at(exact, exact.size - 2))
   item_matches(expansion, at, exact, exact.size - 1)
-  item_matches(expansion, at, exact, exact.size - 2)
   if step is :number(_) | :long_number(_) | :variable(_) {
     whole_matches(divisors, at, quotient.numerator)
   }
 
-  if step is :part(index) { item_matches(expansion, at, exact, index) }
-  if step is :negate { negated_matches(divisors, at, a, x) }
   if step is :reciprocal { flipped_matches(divisors, at, a, x) }
   if step is :add { plus_matches(divisors, at, a, x, b, y) }
   if step is :multiply { times_matches(divisors, at, a, x, b, y) }

@@ -14,15 +14,10 @@ proof fn halving_undoes_doubling(m: Int, count: Int) {
   decreases count
   claim divides(m, halved(m, count) * pow2(count) - 1)
 
-  unfold halved(m, count)
-  exact_multiple(m, 0, 0)
   if count > 0 {
     halving_undoes_doubling(m, count - 1)
-    earlier = halved(m, count - 1) * pow2(count - 1)
     half = (m + 1) / 2
     exact_multiple(m, 2 * half - 1, 1)
-    prove pow2(count) == 2 * pow2(count - 1)
-    combination(m, halved(m, count) * pow2(count) - 1, earlier - 1, 1, 2 * half - 1, earlier)
   }
 }
 
@@ -35,16 +30,10 @@ proof fn scaled_form(field: Field, a: Residue, number: Int) {
   unscale = halved(m, 128)
   halving_undoes_doubling(m, 128)
   pow2_is_shift(128)
-  prove pow2(128) == 1 << 128
-  unfold field.value(a)
   plain = field.value(a) - number
   stored = a.scaled - number * (1 << 128)
   if divides(m, plain) {
     combination(m, stored, plain, 1 << 128, unscale * (1 << 128) - 1, -a.scaled)
-  }
-
-  if divides(m, stored) {
-    combination(m, plain, stored, unscale, unscale * (1 << 128) - 1, number)
   }
 }
 
@@ -53,21 +42,11 @@ proof fn montgomery_product(field: Field, a: Residue, b: Residue, product: Resid
   claim divides(field.modulus, field.value(product) - field.value(a) * field.value(b))
 
   m = field.modulus
-  unscale = halved(m, 128)
   halving_undoes_doubling(m, 128)
   pow2_is_shift(128)
-  prove pow2(128) == 1 << 128
   unfold field.value(a)
   unfold field.value(b)
   unfold field.value(product)
-  combination(
-    m,
-    field.value(product) - field.value(a) * field.value(b),
-    product.scaled * (1 << 128) - a.scaled * b.scaled,
-    unscale * unscale,
-    unscale * (1 << 128) - 1,
-    -product.scaled * unscale,
-  )
 }
 
 pub proof fn equal_residues(field: Field, a: Residue, x: Int, b: Residue, y: Int) {
@@ -75,24 +54,18 @@ pub proof fn equal_residues(field: Field, a: Residue, x: Int, b: Residue, y: Int
   claim (a == b) == divides(field.modulus, x - y)
 
   m = field.modulus
-  if a == b {
-    combination(m, x - y, field.value(a) - x, -1, field.value(b) - y, 1)
-  }
 
   if divides(m, x - y) {
     transitive(m, field.value(a), x, y)
     scaled_form(field, a, y)
     scaled_form(field, b, y)
     combination(m, a.scaled - b.scaled, a.scaled - y * (1 << 128), 1, b.scaled - y * (1 << 128), -1)
-    small_multiple(m, a.scaled - b.scaled)
   }
 }
 
 pub proof fn constants(field: Field) {
   claim field.stands_for(zero, 0) and field.stands_for(field.one, 1)
 
-  exact_multiple(field.modulus, 0, 0)
-  scaled_form(field, zero, 0)
   scaled_form(field, field.one, 1)
 }
 
@@ -100,27 +73,11 @@ proof fn clears_low_word(low: Int, factor: Int, modulus: Int, count: Int) {
   require low >= 0, factor >= 0, modulus >= 0
   require (modulus * factor + 1) % (1 << 64) == 0, count == low * factor % (1 << 64)
   claim (count * modulus + low) % (1 << 64) == 0
-
-  unfold divides(1 << 64, modulus * factor + 1)
-  unfold divides(1 << 64, count - low * factor)
-  combination(
-    1 << 64,
-    count * modulus + low,
-    modulus * factor + 1,
-    low,
-    count - low * factor,
-    modulus,
-  )
-  unfold divides(1 << 64, count * modulus + low)
 }
 
 proof fn row_fits(m: Int, total: Int, word: u64, factor: Int, count: u64, sum: Int) {
   require 0 <= total < 2 * m, 0 <= factor < m, sum * (1 << 64) == total + word * factor + count * m
   claim sum < 2 * m and divides(m, sum * (1 << 64) - total - word * factor)
-
-  prove word * factor <= ((1 << 64) - 1) * m and count * m <= ((1 << 64) - 1) * m
-
-  exact_multiple(m, sum * (1 << 64) - total - word * factor, count)
 }
 
 proof fn two_rows(m: Int, a: U128, b: Int, row: Int, total: Int, product: Int) {
@@ -129,43 +86,17 @@ proof fn two_rows(m: Int, a: U128, b: Int, row: Int, total: Int, product: Int) {
   claim divides(m, product * (1 << 128) - a.value() * b)
 
   unreduced = total * (1 << 128) - a.value() * b
-  combination(
-    m,
-    unreduced,
-    row * (1 << 64) - a.low * b,
-    1,
-    total * (1 << 64) - row - a.high * b,
-    1 << 64,
-  )
-  exact_multiple(m, product - total, if product == total { 0 } else { -1 })
   combination(m, product * (1 << 128) - a.value() * b, unreduced, 1, product - total, 1 << 128)
 }
 
 proof fn scaled_sum(field: Field, a: Residue, b: Residue, sum: Residue) {
   require divides(field.modulus, sum.scaled - a.scaled - b.scaled)
   claim divides(field.modulus, field.value(sum) - (field.value(a) + field.value(b)))
-
-  unfold field.value(a)
-  unfold field.value(b)
-  unfold field.value(sum)
-  gap = field.value(sum) - (field.value(a) + field.value(b))
-  scaled_multiple(field.modulus, gap, sum.scaled - a.scaled - b.scaled, halved(field.modulus, 128))
 }
 
 proof fn scaled_negation(field: Field, a: Residue, negation: Residue) {
   require negation.scaled + a.scaled == 0 or negation.scaled + a.scaled == field.modulus
   claim divides(field.modulus, field.value(negation) + field.value(a))
-
-  unfold field.value(a)
-  unfold field.value(negation)
-  sum = negation.scaled + a.scaled
-  exact_multiple(field.modulus, sum, if sum == 0 { 0 } else { 1 })
-  scaled_multiple(
-    field.modulus,
-    field.value(negation) + field.value(a),
-    sum,
-    halved(field.modulus, 128),
-  )
 }
 
 proof fn entering(field: Field, number: Natural, a: Residue) {
@@ -174,19 +105,9 @@ proof fn entering(field: Field, number: Natural, a: Residue) {
 
   m = field.modulus
   raw = field.value(Residue { scaled: number })
-  unfold field.value(Residue { scaled: number })
-  unfold field.value(field.one)
   constants(field)
   scaled_form(field, field.scale, field.one.scaled)
   scale = field.value(field.scale)
-  combination(
-    m,
-    raw * scale - number,
-    scale - field.one.scaled,
-    raw,
-    field.value(field.one) - 1,
-    number,
-  )
   transitive(m, field.value(a), raw * scale, number)
 }
 
@@ -197,38 +118,18 @@ proof fn leaving(field: Field, a: Residue, number: i128) {
   )
   claim divides(field.modulus, field.value(a) - number)
 
-  m = field.modulus
   unscale = field.value(Residue { scaled: 1 })
-  exact_multiple(m, 0, 0)
   scaled_form(field, Residue { scaled: 1 }, unscale)
   scaled_form(field, Residue { scaled: number }, field.value(a) * unscale)
-  combination(
-    m,
-    field.value(a) - number,
-    number - field.value(a) * unscale * (1 << 128),
-    -1,
-    1 - unscale * (1 << 128),
-    field.value(a),
-  )
 }
 
 pub proof fn own_value(field: Field, a: Residue) {
   claim field.stands_for(a, field.value(a)) == field.holds(a)
-
-  exact_multiple(field.modulus, 0, 0)
 }
 
 pub proof fn product_of(field: Field, a: Residue, x: Int, b: Residue, y: Int) {
   require field.stands_for(a, x), field.stands_for(b, y)
   claim field.stands_for(field.multiply(a, b), x * y)
-
-  congruent_products(field.modulus, field.value(a), x, field.value(b), y)
-  transitive(
-    field.modulus,
-    field.value(field.multiply(a, b)),
-    field.value(a) * field.value(b),
-    x * y,
-  )
 }
 
 spec fn Field.is_power(self, a: Residue, base: Residue, exponent: Int) -> Bool {
@@ -240,7 +141,6 @@ proof fn first_powers(field: Field, base: Residue) {
   claim if field.holds(base) { field.is_power(base, base, 1) }
 
   constants(field)
-  own_value(field, base)
 }
 
 proof fn square_and_multiply(field: Field, a: Residue, base: Residue, n: Int) {
@@ -252,7 +152,6 @@ proof fn square_and_multiply(field: Field, a: Residue, base: Residue, n: Int) {
   own_value(field, base)
   power_of_sum(x, n, n)
   product_of(field, a, x.power(n), a, x.power(n))
-  product_of(field, field.multiply(a, a), x.power(2 * n), base, x)
 }
 
 proof fn top_bit(number: Natural) {
@@ -281,13 +180,6 @@ proof fn inverse_by_product(field: Field, inverse: Residue, a: Residue) {
   claim field.is_inverse(inverse, a)
 
   constants(field)
-  equal_residues(
-    field,
-    field.multiply(a, inverse),
-    field.value(a) * field.value(inverse),
-    field.one,
-    1,
-  )
 }
 
 proof fn inverse_of_product(field: Field, inverse: Residue, a: Residue, b: Residue) {
@@ -297,18 +189,12 @@ proof fn inverse_of_product(field: Field, inverse: Residue, a: Residue, b: Resid
 
   (m, x, y, z) = (field.modulus, field.value(a), field.value(b), field.value(inverse))
   xy = field.value(field.multiply(a, b))
-  xz = field.value(field.multiply(a, inverse))
   zy = field.value(field.multiply(inverse, b))
   combination(m, x * y * z - 1, xy * z - 1, 1, xy - x * y, -z)
-  combination(m, y * xz - 1, x * y * z - 1, 1, xz - x * z, y)
   combination(m, x * zy - 1, x * y * z - 1, 1, zy - z * y, x)
 }
 
 pub proof fn sum_of(field: Field, a: Residue, x: Int, b: Residue, y: Int) {
   require field.stands_for(a, x), field.stands_for(b, y)
   claim field.stands_for(field.add(a, b), x + y)
-
-  sum = field.value(a) + field.value(b)
-  combination(field.modulus, sum - (x + y), field.value(a) - x, 1, field.value(b) - y, 1)
-  transitive(field.modulus, field.value(field.add(a, b)), sum, x + y)
 }

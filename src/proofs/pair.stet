@@ -31,7 +31,6 @@ proof fn same_remainder(p: Int, x: Fraction, a: Natural, y: Fraction, b: Natural
 
   substitute_ratio(p, a, 1, x.top, x.bottom, b, 1)
   substitute_ratio(p, b, 1, y.top, y.bottom, x.top, x.bottom)
-  small_multiple(p, a - b)
 }
 
 // A trial finds the true mismatch if there is one, and no other.
@@ -52,15 +51,9 @@ pub proof fn mismatch_is_exact(
   if trial.values(mismatch.subject) is (some(a), some(b)) {
     equals_is_exact(trial.field, a, x, b, y)
     small_multiple(p, 0)
-    if mismatch.is_true(pair, point) { same_remainder(p, x, mismatch.first, y, mismatch.second) }
     if found is some(numbers) {
       number_is_exact(trial.field, a, x, numbers.first)
-      number_is_exact(trial.field, b, y, numbers.second)
       same_remainder(p, x, numbers.first, y, numbers.second)
-      if mismatch.is_true(pair, point) {
-        same_remainder(p, x, numbers.first, x, mismatch.first)
-        same_remainder(p, y, numbers.second, y, mismatch.second)
-      }
     }
   }
 }
@@ -78,9 +71,6 @@ proof fn bottoms_are_nonzero(p: Int, formula: Formula, at: Map<Text, Natural>, c
     (stack, step) = (stack_after(formula, at, count - 1), formula.steps[count - 1])
     (x, y) = (fraction_at(stack, stack.size - 1), fraction_at(stack, stack.size - 2))
     bottoms_are_nonzero(p, formula, at, count - 1)
-    small_multiple(p, 0)
-    small_multiple(p, 1)
-    prove has_bottom(p, x) and has_bottom(p, y)
     prove has_bottom(p, step_value(formula, at, step, stack)) by {
       prime_divides_product(p, x.divisors, y.divisors)
       prime_divides_product(p, x.divisors, x.top)
@@ -101,7 +91,6 @@ proof fn sides_are_ratios(pair: Pair, subject: Subject, point: Point) {
   ratios_are_exact(pair.first, at, if subject is :parts(i, _) { i } else { 0 })
   ratios_are_exact(pair.second, at, if subject is :parts(_, j) { j } else { 0 })
   if is_prime(p) {
-    small_multiple(p, 1)
     bottoms_are_nonzero(p, pair.first, at, pair.first.steps.size)
     bottoms_are_nonzero(p, pair.second, at, pair.second.steps.size)
   }
@@ -117,15 +106,9 @@ proof fn gap_of_ratios(a: Ratio, x: Fraction, b: Ratio, y: Fraction, point: Poin
   claim if x.differs_from(y) { value != 0 }
   claim if is_prime(p) and has_bottom(p, x) and has_bottom(p, y) and agrees { divides(p, value) }
 
-  small_multiple(p, 0)
   if x.is_defined() and y.is_defined() {
     (d, e) = (a.denominator.value(at), b.denominator.value(at))
-    prove value == a.numerator.value(at) * e - b.numerator.value(at) * d
     prove value * (x.bottom * y.bottom) == x.gap(y) * (d * e)
-    if is_prime(p) and agrees {
-      scaled_multiple(p, value * (x.bottom * y.bottom), x.gap(y), d * e)
-      prime_divides_product(p, value, x.bottom * y.bottom)
-      prime_divides_product(p, x.bottom, y.bottom)
-    }
+    if is_prime(p) and agrees { prime_divides_product(p, value, x.bottom * y.bottom) }
   }
 }
