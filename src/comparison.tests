@@ -131,20 +131,38 @@ test "so do the witnesses of named parts, and each part's verdict is right" (see
   var second = Map.of_pairs(first.map((name, tree) => (name, disguise(tree, edit rng))))
   second["u{rng.below(4)}"] = model.random_tree(edit rng, 1)
   pair = pair_of(model.chain_source(first), model.chain_source(second))
-  comparison = compare(pair, 1)
-
   at = Map.of(["x", "y"], name => ("{name}", Integer.from_int(rng.below(1 << 62))))
   (left, right) = (model.exact_parts(first, at), model.exact_parts(second, at))
-  expect comparison.parts().size == 4
-  for index, check in comparison.parts() {
-    expect summary(check.verdict()) == match (left[index], right[index]) {
-      (some(a), some(b)) if a.top.mul(b.bottom) == b.top.mul(a.bottom) => "equal"
-      (some(_), some(_)) => "different"
-      else => "undefined"
-    }
+  truths = List.filled_by(4, index => match (left[index], right[index]) {
+    (some(a), some(b)) if a.top.mul(b.bottom) == b.top.mul(a.bottom) => "equal"
+    (some(_), some(_)) => "different"
+    else => "undefined"
+  })
+
+  // Generated random numbers favor roots and poles, which can hide a difference but not invent one.
+  unlucky = compare(pair, 1)
+  expect unlucky.witnesses.all(witness => witness.reproduces(pair))
+  for index, check in unlucky.parts() {
+    expect check.verdict() is not :different or truths[index] == "different"
   }
 
-  expect comparison.witnesses.all(witness => witness.reproduces(pair))
+  with Random = FakeRandom { seed: rng.next() } {
+    expect compare(pair, 1).parts().map(check => summary(check.verdict())) == truths
+  }
+}
+
+test "a root of the difference counts as one agreement, and the next trial finds it out" {
+  pair = pair_of("-6 * y", "-x")
+  var comparison = plan(pair, [], 128)
+  for x in 0..2 {
+    expect comparison.whole().tally.verdict() is none
+    comparison.run_trial(pair, Point {
+      prime: i128.max_value(),
+      variables: Map.of_pairs([("x", x), ("y", 0)]),
+    })
+  }
+
+  expect comparison.whole().verdict() is :different and comparison.whole().tally.agreed == 1
 }
 
 test "any run of tokens is either refused, or isn't different from itself" (seed: u64) {
