@@ -82,24 +82,43 @@ reach about 2^122, beyond which these primes say nothing about the chance of err
 
 ## What's proved, and what's tested
 
-Proved, each of one function or type:
-- A reciprocal of zero has no value, and nor has any operation on something that has none.
-- A trial is discarded exactly when either side has no value, and recording a discarded trial
-  doesn't add to the count of agreements.
-- The verdict is "different" exactly when a mismatch was recorded.
+The proofs start at the parsed formulas, and end at the verdicts and witnesses, before those are
+printed. They measure the code against exact fractions, which src/meaning.stet defines. They're
+about runs that finish, and don't show that a run does.
+
+Proved, of the formulas and of each pair of named parts, **wherever the modulus really is prime**:
+- Evaluation gives the exact value modulo the prime, or none just if that divides by zero there.
+- What's equal wherever both sides are defined is never called different.
+- Each difference has a witness, and every witness is true: both sides are defined at its point,
+  they differ there in ordinary arithmetic, and it has their two remainders. `replay`'s check
+  accepts exactly the true witnesses.
+- A trial is discarded just if a side divides by zero, and then it never counts as agreement.
+- There are no more agreements than there were newly drawn primes and points at which the two sides
+  agree. The trial that matches renamed parts isn't among those.
+- A trial agrees only at a root of the difference's numerator. That polynomial isn't zero if the
+  sides differ at any point whose values are whole numbers from 0 to 2^127 - 1.
+
+Proved for any modulus:
+- The modular sums, products, powers and inverses are exact.
+- The bounds on degree and coefficients are bounds on that same polynomial, unless "too large".
 - The verdict is "probably equal" only after enough agreements for the chance of error that you
-  asked for, if the bound on one trial is right. That bound is argued by hand, in the comments of
-  src/tally.stet and src/bounds.stet.
+  asked for, if the bound on one trial is right.
+- A modulus is only drawn if it passes enough rounds of the prime test, each with a newly drawn
+  base, for what that bound allows for a composite one.
+
+Argued by hand, in the comments of src/tally.stet and src/primes.stet: the step from those facts to
+a probability. It rests on the Schwartz-Zippel lemma, the number of 127-bit primes, the 1-in-4 bound
+on a Miller-Rabin round, and the system's random numbers being uniform and independent.
 
 Only tested:
-- The modular arithmetic, against big integers, and the prime test.
-- Parsing and evaluation, against exact fractions, both the tests' own and Python's.
-- The bounds on degrees and coefficients, against full expansion.
-- The loops that join the proved steps, and the report. So it's tested, and not proved, that equal
-  formulas are never called different and that every witness reproduces.
+- Parsing and the arithmetic of exponents, against exact fractions, the tests' own and Python's.
+- That a round of the prime test is Miller-Rabin's, and how random bits become a number or a prime.
+- Which parts are paired.
+- That the bounds are small enough to be useful, and that ordinary formulas aren't "undecided".
+- The exit codes, the report's numbers and wording, such as "not proven", and reading it back.
 
 Checked at run time: each modular inversion is multiplied back, since the prime test is only
-probable.
+probable. The proof that inverses are exact rests on that check, which stops the program if it fails.
 
 ## Speed
 
