@@ -101,6 +101,7 @@ Proved, of the formulas and of each pair of named parts, **wherever the modulus 
 Proved for any modulus:
 - The modular sums, products, powers and inverses are exact.
 - The bounds on degree and coefficients are bounds on that same polynomial, unless "too large".
+  src/polynomial.stet defines what they measure.
 - The verdict is "probably equal" only after enough agreements for the chance of error that you
   asked for, if the bound on one trial is right.
 - A modulus is only drawn if it passes enough rounds of the prime test, each with a newly drawn
@@ -118,7 +119,7 @@ Only tested:
 - The exit codes, the report's numbers and wording, such as "not proven", and reading it back.
 
 Checked at run time: each modular inversion is multiplied back, since the prime test is only
-probable. The proof that inverses are exact rests on that check, which stops the program if it fails.
+probable. The proof that inverses are exact rests on that check, whose failure stops the program.
 
 ## Speed
 
