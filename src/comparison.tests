@@ -174,3 +174,15 @@ test "any run of tokens is either refused, or isn't different from itself" (seed
     expect compare(Pair(formula, formula), 1).witnesses.is_empty()
   }
 }
+
+test "a loan's table is equal to its closed form, even with a column that it doesn't use" {
+  var rows = "balance0 = loan\n"
+  for month in 1..=360 {
+    rows.add("interest{month} = balance{month - 1} * rate / 12\n")
+    rows.add("balance{month} = balance{month - 1} + interest{month} - payment\n")
+    rows.add("share{month} = interest{month} / balance{month}\n")
+  }
+
+  closed_form = "loan * (1 + rate/12)^360 - payment * ((1 + rate/12)^360 - 1) / (rate/12)"
+  expect verdicts(rows + "owed = balance360", closed_form) == "equal"
+}
