@@ -151,3 +151,27 @@ test "each step of Newton's method doubles the degree" {
     expect extent_of(source).degree >= 2 << i
   }
 }
+
+test "parts that the formula doesn't use leave its bounds alone, and its other parts'" (seed: u64) {
+  var rng = random.new(seed)
+  chain = model.random_chain(edit rng, 12)
+  var plain = "", padded = "", names = List<Text>()
+  for name, tree in chain {
+    plain.add("{name} = {tree.source()}; ")
+    padded.add("{name} = {tree.source()}; ")
+    names.push(name)
+
+    // An unused part may be of any size, and may use any earlier part.
+    (a, b) = (names[rng.below(names.size)], names[rng.below(names.size)])
+    other = model.random_tree(edit rng, 2).source()
+    padded.add("unused_{name} = {other} + {a} / {b}^2^{rng.below(130)}; ")
+    names.push("unused_{name}")
+  }
+
+  whole = chain.keys().join(" + ")
+  (alone, among) = (measure(parse(plain + whole)), measure(parse(padded + whole)))
+  expect difference(among.whole, among.whole) == difference(alone.whole, alone.whole)
+  for i, part in alone.parts {
+    expect difference(among.parts[2 * i], among.parts[2 * i]) == difference(part, part)
+  }
+}
