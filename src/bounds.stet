@@ -30,12 +30,17 @@ pub spec fn Extent.bounds(self, polynomial: Polynomial) -> Bool {
 }
 
 type Shape {
-  denominator: Extent = Extent {},  // Bounds the total of the extents of D's divisors.
-  excess: Extent = Extent {},       // Bounds how far N's extent is above that total.
-  multiplicity: Amount = 0,         // Bounds the power of any one divisor in D.
+  denominator: Extent = Extent {},   // Bounds the total of the extents of D's divisors.
+  excess: Extent = Extent {},        // Bounds how far N's extent is above that total.
+  multiplicity: Amount = 0,          // Bounds the power of any one divisor in D.
+  has_unused_divisor: Bool = false,  // Whether D may have one that the formula itself doesn't use.
 }
 
-// A Shape, with the total extent of the divisors in its formula.
+// The total extent of a formula's divisors. It's also kept for just those that the formula itself
+// depends on, so that a part which it doesn't use can't loosen its bounds.
+type Totals { all: Extent = Extent {}, used: Extent = Extent {} }
+
+// A Shape, with the total extent of the divisors that its D may have.
 pub type Bound { shape: Shape, divisors: Extent }
 
 pub data Bounds { whole: Bound, parts: List<Bound> }
@@ -48,14 +53,15 @@ pub spec fn Bound.covers(self, ratio: Ratio) -> Bool {
 pub fn measure(formula: Formula) -> Bounds {
   claim result.whole.covers(whole_ratio(formula))
   claim every i, part in result.parts { part.covers(part_ratio(formula, i)) } by {
-    ratio_is_covered(formula, i)
+    ratio_is_covered(formula, formula.used_steps(), i)
   }
 
-  var stack = List<Shape>(), divisors = Extent {}
+  used = formula.used_steps()
+  var stack = List<Shape>(), totals = Totals {}
   for done, step in formula.steps {
-    spec progress = progress_after(formula, done)
+    spec progress = progress_after(formula, used, done)
 
-    invariant stack == progress.stack and divisors == progress.total
+    invariant stack == progress.stack and totals == progress.totals
 
     shape = match step {
       :number(number) => Shape { excess: Extent { bits: ceil_log2(number) } }
@@ -66,8 +72,8 @@ pub fn measure(formula: Formula) -> Bounds {
       :variable(_) => Shape { excess: Extent { degree: 1 } }
       :part(index) => stack[index]
       :negate => pop_operand(edit stack)
-      :reciprocal => pop_operand(edit stack).reciprocal(edit divisors)
-      :add => pop_operand(edit stack).add(pop_operand(edit stack), divisors)
+      :reciprocal => pop_operand(edit stack).reciprocal(used[done], edit totals)
+      :add => pop_operand(edit stack).add(pop_operand(edit stack), totals)
       :multiply => pop_operand(edit stack).multiply(pop_operand(edit stack))
       :power(exponent) => pop_operand(edit stack).power(exponent)
       :long_power(index) => pop_operand(edit stack).power(amount(formula.long_exponents[index]))
@@ -76,15 +82,16 @@ pub fn measure(formula: Formula) -> Bounds {
     stack.push(shape)
   }
 
-  proof steps_are_covered(formula, :degree, formula.steps.size)
-  proof ratio_is_covered(formula, stack.size - 1)
-  whole = Bound { shape: pop_operand(edit stack), divisors }
-  Bounds { whole, parts: stack.map(shape => Bound { shape, divisors }) }
+  proof steps_are_covered(formula, used, :degree, formula.steps.size)
+  proof ratio_is_covered(formula, used, stack.size - 1)
+  whole = pop_operand(edit stack).bound(totals)
+  Bounds { whole, parts: stack.map(shape => shape.bound(totals)) }
 }
 
 // Bounds the numerator of first - second, which is the zero polynomial just if the two are equal.
 pub fn difference(first: Bound, second: Bound) -> Extent {
-  first.shape.add(second.shape, first.divisors.plus(second.divisors)).numerator()
+  divisors = first.divisors.plus(second.divisors)
+  first.shape.add(second.shape, Totals { all: divisors, used: divisors }).numerator()
 }
 
 pub proof fn difference_is_a_bound(first: Bound, a: Ratio, second: Bound, b: Ratio) {
@@ -97,22 +104,37 @@ pub proof fn difference_is_a_bound(first: Bound, a: Ratio, second: Bound, b: Rat
   gap_fits(first, a, second, b, :bits)  // The same argument bounds the coefficients.
 }
 
+fn Totals.total(self, with_unused: Bool) -> Extent {
+  if with_unused { @all } else { @used }
+}
+
+fn Totals.with_divisor(self, extent: Extent, is_used: Bool) -> Totals {
+  Totals { all: @all.plus(extent), used: if is_used { @used.plus(extent) } else { @used } }
+}
+
+fn Shape.bound(self, totals: Totals) -> Bound {
+  Bound { shape: self, divisors: totals.total(@has_unused_divisor) }
+}
+
 fn Shape.numerator(self) -> Extent { @denominator.plus(@excess) }
 
 // N becomes a new divisor. The old D is no larger than N's bound, so there's no excess.
-fn Shape.reciprocal(self, edit divisors: Extent) -> Shape {
-  divisors = divisors.plus(@numerator())
-  Shape { denominator: @numerator(), multiplicity: 1 }
+fn Shape.reciprocal(self, is_used: Bool, edit totals: Totals) -> Shape {
+  totals = totals.with_divisor(@numerator(), is_used)
+  Shape { denominator: @numerator(), multiplicity: 1, has_unused_divisor: not is_used }
 }
 
 // The common denominator divides both the product of the two and a power of all the divisors. With
 // only the first of those, each line of a recurrence such as b = a + a/20 would double the bound.
-fn Shape.add(self, other: Shape, divisors: Extent) -> Shape {
+fn Shape.add(self, other: Shape, totals: Totals) -> Shape {
   multiplicity = max(@multiplicity, other.multiplicity)
+  has_unused_divisor = @has_unused_divisor or other.has_unused_divisor
+  divisors = totals.total(has_unused_divisor)
   Shape {
     denominator: @denominator.plus(other.denominator).least(divisors.times(multiplicity)),
     excess: @excess.greatest(other.excess).plus(Extent { bits: 1 }),
     multiplicity,
+    has_unused_divisor,
   }
 }
 
@@ -121,6 +143,7 @@ fn Shape.multiply(self, other: Shape) -> Shape {
     denominator: @denominator.plus(other.denominator),
     excess: @excess.plus(other.excess),
     multiplicity: capped_sum(@multiplicity, other.multiplicity),
+    has_unused_divisor: @has_unused_divisor or other.has_unused_divisor,
   }
 }
 
@@ -129,6 +152,7 @@ fn Shape.power(self, exponent: Amount) -> Shape {
     denominator: @denominator.times(exponent),
     excess: @excess.times(exponent),
     multiplicity: capped_product(@multiplicity, exponent),
+    has_unused_divisor: @has_unused_divisor,
   }
 }
 

@@ -34,6 +34,25 @@ pub fn Formula.part_positions(self) -> Map<Text, Size> {
   positions
 }
 
+// Returns, for each step, whether the formula's own value depends on it. This runs the steps
+// backward, on a stack that says the same of each value.
+pub fn Formula.used_steps(self) -> List<Bool> {
+  var stack = List.filled(@parts.size, false), used = List.filled(@steps.size, false)
+  stack.push(true)
+  for position, step in reverse @steps {
+    is_used = pop_operand(edit stack)
+    used[position] = is_used
+    match step {
+      :number(_) | :long_number(_) | :variable(_) => {}
+      :part(index) => if is_used { stack[index] = true }
+      :negate | :reciprocal | :power(_) | :long_power(_) => stack.push(is_used)
+      :add | :multiply => stack.extend([is_used, is_used])
+    }
+  }
+
+  used
+}
+
 // Removes the later steps, along with the long numbers and exponents that they refer to.
 pub fn Formula.truncate(edit self, step_count: Size) {
   while @steps.size > step_count and @steps.pop() is some(step) {

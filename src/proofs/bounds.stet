@@ -47,39 +47,44 @@ proof fn power_fits(a: Polynomial, m: Measure, limit: Int, exponent: Int) {
   }
 }
 
-// Each divisor is charged the extent that bounded it when it was divided by. This adds up those of
-// the first `count`, each as many times as its power.
-spec fn charge(extents: [Extent], m: Measure, powers: [Int], count: Int) -> Int {
+// Each divisor is charged the extent that bounded it when it was divided by.
+spec data Entry { extent: Extent, is_used: Bool }
+
+// Adds up the charges of the first `count` divisors, each as many times as its power.
+spec fn charge(entries: [Entry], m: Measure, powers: [Int], count: Int) -> Int {
   decreases max(count, 0)
   claim result >= 0
 
-  if not 0 < count <= extents.size { return 0 }
-  charge(extents, m, powers, count - 1) + extents[count - 1].on(m) * power_at(powers, count - 1)
+  if not 0 < count <= entries.size { return 0 }
+  charge(entries, m, powers, count - 1)
+    + entries[count - 1].extent.on(m) * power_at(powers, count - 1)
 }
 
-spec fn charge_once(extents: [Extent], m: Measure, count: Int) -> Int {
+spec fn charge_once(entries: [Entry], m: Measure, with_unused: Bool, count: Int) -> Int {
   decreases max(count, 0)
   claim result >= 0
 
-  if not 0 < count <= extents.size { return 0 }
-  charge_once(extents, m, count - 1) + extents[count - 1].on(m)
+  if not 0 < count <= entries.size { return 0 }
+  last = entries[count - 1]
+  earlier = charge_once(entries, m, with_unused, count - 1)
+  if with_unused or last.is_used { earlier + last.extent.on(m) } else { earlier }
 }
 
-proof fn adding_charges(extents: [Extent], m: Measure, a: [Int], b: [Int], c: [Int], n: Int) {
-  require 0 <= n <= extents.size, add_up(a, b, c, n)
+proof fn adding_charges(entries: [Entry], m: Measure, a: [Int], b: [Int], c: [Int], n: Int) {
+  require 0 <= n <= entries.size, add_up(a, b, c, n)
   decreases n
-  claim charge(extents, m, c, n) == charge(extents, m, a, n) + charge(extents, m, b, n)
+  claim charge(entries, m, c, n) == charge(entries, m, a, n) + charge(entries, m, b, n)
 
-  if n > 0 { adding_charges(extents, m, a, b, c, n - 1) }
+  if n > 0 { adding_charges(entries, m, a, b, c, n - 1) }
 }
 
-proof fn repeating_charges(extents: [Extent], m: Measure, a: [Int], exponent: Int, n: Int) {
-  require 0 <= n <= extents.size, exponent >= 0
+proof fn repeating_charges(entries: [Entry], m: Measure, a: [Int], exponent: Int, n: Int) {
+  require 0 <= n <= entries.size, exponent >= 0
   decreases n
-  claim charge(extents, m, repeated(a, exponent), n) == charge(extents, m, a, n) * exponent
+  claim charge(entries, m, repeated(a, exponent), n) == charge(entries, m, a, n) * exponent
 
   if n > 0 {
-    repeating_charges(extents, m, a, exponent, n - 1)
+    repeating_charges(entries, m, a, exponent, n - 1)
     prove power_at(repeated(a, exponent), n - 1) == power_at(a, n - 1) * exponent
   }
 }
@@ -88,18 +93,26 @@ spec fn powers_within(powers: [Int], multiplicity: Int) -> Bool {
   every i in 0..powers.size { min(power_at(powers, i), huge) <= multiplicity }
 }
 
+spec fn are_all_used(entries: [Entry], powers: [Int]) -> Bool {
+  every i, entry in entries { entry.is_used or power_at(powers, i) == 0 }
+}
+
 proof fn charge_by_multiplicity(
-  extents: [Extent],
+  entries: [Entry],
   m: Measure,
   powers: [Int],
   most: Amount,
+  with_unused: Bool,
   n: Int,
 ) {
-  require 0 <= n <= extents.size, powers_within(powers, most)
+  require 0 <= n <= entries.size, powers_within(powers, most)
+  require with_unused or are_all_used(entries, powers)
   decreases n
-  claim min(charge(extents, m, powers, n), huge) <= charge_once(extents, m, n) * most
+  claim min(charge(entries, m, powers, n), huge) <= charge_once(entries, m, with_unused, n) * most
 
-  if n > 0 { charge_by_multiplicity(extents, m, powers, most, n - 1) }
+  if n > 0 {
+    charge_by_multiplicity(entries, m, powers, most, with_unused, n - 1)
+  }
 }
 
 proof fn capped_factors(a: Int, x: Int, b: Int, y: Int) {
@@ -107,65 +120,70 @@ proof fn capped_factors(a: Int, x: Int, b: Int, y: Int) {
   claim min(a * b, huge) <= x * y
 }
 
-proof fn earlier_charges(extents: [Extent], next: Extent, m: Measure, powers: [Int], n: Int) {
-  require 0 <= n <= extents.size
+proof fn earlier_charges(entries: [Entry], next: Entry, m: Measure, powers: [Int], n: Int) {
+  require 0 <= n <= entries.size
   decreases n
-  claim charge(extents + [next], m, powers, n) == charge(extents, m, powers, n)
-  claim charge_once(extents + [next], m, n) == charge_once(extents, m, n)
+  claim charge(entries + [next], m, powers, n) == charge(entries, m, powers, n)
+  claim charge_once(entries + [next], m, true, n) == charge_once(entries, m, true, n)
+  claim charge_once(entries + [next], m, false, n) == charge_once(entries, m, false, n)
 
-  if n > 0 { earlier_charges(extents, next, m, powers, n - 1) }
+  if n > 0 { earlier_charges(entries, next, m, powers, n - 1) }
 }
 
-// The divisors so far, what each is charged, and the capped total that `measure` keeps.
+// The divisors so far, what each is charged, and the capped totals that `measure` keeps.
 spec data Ledger {
   divisors: List<Polynomial>,
-  extents: List<Extent>,
-  total: Extent,
+  entries: List<Entry>,
+  totals: Totals,
   measure: Measure,
 }
 
 spec fn Ledger.is_sound(self) -> Bool {
-  @extents.size == @divisors.size
-    and min(charge_once(@extents, @measure, @extents.size), huge) <= @total.on(@measure)
-    and every i, divisor in @divisors { fits(divisor, @measure, @extents[i].on(@measure)) }
+  @entries.size == @divisors.size
+    and min(charge_once(@entries, @measure, true, @entries.size), huge) <= @totals.all.on(@measure)
+    and min(charge_once(@entries, @measure, false, @entries.size), huge)
+      <= @totals.used.on(@measure)
+    and every i, divisor in @divisors { fits(divisor, @measure, @entries[i].extent.on(@measure)) }
 }
 
 spec fn Ledger.charge(self, powers: [Int]) -> Int {
-  charge(@extents, @measure, powers, @extents.size)
+  charge(@entries, @measure, powers, @entries.size)
 }
 
 // What the comments on Shape's fields say.
 spec fn Ledger.covers(self, shape: Shape, a: Quotient) -> Bool {
   opaque
-  a.powers.size <= @extents.size
+  a.powers.size <= @entries.size
     and min(@charge(a.powers), huge) <= shape.denominator.on(@measure)
     and fits(a.numerator, @measure, @charge(a.powers) + shape.excess.on(@measure))
     and powers_within(a.powers, shape.multiplicity)
+    and (shape.has_unused_divisor or are_all_used(@entries, a.powers))
 }
 
-spec fn Ledger.with_divisor(self, shape: Shape, a: Quotient) -> Ledger {
+spec fn Ledger.with_divisor(self, shape: Shape, a: Quotient, is_used: Bool) -> Ledger {
   Ledger {
     ..self,
     divisors: @divisors + [a.numerator],
-    extents: @extents + [shape.numerator()],
-    total: @total.plus(shape.numerator()),
+    entries: @entries + [Entry { extent: shape.numerator(), is_used }],
+    totals: @totals.with_divisor(shape.numerator(), is_used),
   }
 }
 
 proof fn denominator_fits(ledger: Ledger, powers: [Int], n: Int) {
-  spec (extents, m) = (ledger.extents, ledger.measure)
+  spec (entries, m) = (ledger.entries, ledger.measure)
 
-  require ledger.is_sound(), 0 <= n <= extents.size
+  require ledger.is_sound(), 0 <= n <= entries.size
   decreases n
 
-  claim fits(product_up_to(ledger.divisors, powers, n), m, charge(extents, m, powers, n))
+  claim fits(product_up_to(ledger.divisors, powers, n), m, charge(entries, m, powers, n))
 
   if n > 0 {
-    (last, limit, count) = (ledger.divisors[n - 1], extents[n - 1].on(m), power_at(powers, n - 1))
+    (last, limit, count) =
+      (ledger.divisors[n - 1], entries[n - 1].extent.on(m), power_at(powers, n - 1))
     earlier = product_up_to(ledger.divisors, powers, n - 1)
     denominator_fits(ledger, powers, n - 1)
     power_fits(last, m, limit, count)
-    product_fits(earlier, charge(extents, m, powers, n - 1), :power(last, count), limit * count, m)
+    product_fits(earlier, charge(entries, m, powers, n - 1), :power(last, count), limit * count, m)
   }
 }
 
@@ -179,35 +197,51 @@ proof fn negation_is_covered(ledger: Ledger, shape: Shape, a: Quotient) {
   claim ledger.covers(shape, a.negated())
 }
 
-proof fn still_covered(ledger: Ledger, x: Shape, divisor: Quotient, shape: Shape, a: Quotient) {
+proof fn still_covered(
+  ledger: Ledger,
+  x: Shape,
+  divisor: Quotient,
+  is_used: Bool,
+  shape: Shape,
+  a: Quotient,
+) {
   require ledger.covers(shape, a)
-  claim ledger.with_divisor(x, divisor).covers(shape, a)
+  claim ledger.with_divisor(x, divisor, is_used).covers(shape, a)
 }
 
-proof fn reciprocal_is_covered(ledger: Ledger, x: Shape, a: Quotient) {
-  spec (next, flipped) = (ledger.with_divisor(x, a), a.flipped(ledger.divisors))
-  spec shape = Shape { denominator: x.numerator(), multiplicity: 1 }
+proof fn reciprocal_is_covered(ledger: Ledger, x: Shape, a: Quotient, is_used: Bool) {
+  spec (next, flipped) = (ledger.with_divisor(x, a, is_used), a.flipped(ledger.divisors))
+  spec shape = Shape {
+    denominator: x.numerator(),
+    multiplicity: 1,
+    has_unused_divisor: not is_used,
+  }
 
   require ledger.is_sound(), ledger.covers(x, a)
 
   claim next.is_sound()
   claim next.covers(shape, flipped)
 
-  (m, n) = (ledger.measure, ledger.extents.size)
+  (m, n) = (ledger.measure, ledger.entries.size)
   unfold ledger.covers(x, a)
-  earlier_charges(ledger.extents, x.numerator(), m, [], n)
+  earlier_charges(ledger.entries, Entry { extent: x.numerator(), is_used }, m, [], n)
   prove power_at(flipped.powers, n) == 1
   denominator_fits(ledger, a.powers, n)
   fits_more(flipped.numerator, m, ledger.charge(a.powers), x.numerator().on(m))
   fits_more(a.numerator, m, ledger.charge(a.powers) + x.excess.on(m), x.numerator().on(m))
 }
 
-proof fn within_all_divisors(ledger: Ledger, powers: [Int], most: Amount) {
-  require ledger.is_sound(), powers_within(powers, most)
-  claim min(ledger.charge(powers), huge) <= ledger.total.times(most).on(ledger.measure)
+proof fn within_all_divisors(ledger: Ledger, powers: [Int], shape: Shape) {
+  spec (most, with_unused) = (shape.multiplicity, shape.has_unused_divisor)
 
-  (m, n) = (ledger.measure, ledger.extents.size)
-  charge_by_multiplicity(ledger.extents, m, powers, most, n)
+  require ledger.is_sound(), powers_within(powers, most)
+  require with_unused or are_all_used(ledger.entries, powers)
+
+  claim min(ledger.charge(powers), huge)
+    <= ledger.totals.total(with_unused).times(most).on(ledger.measure)
+
+  (m, n) = (ledger.measure, ledger.entries.size)
+  charge_by_multiplicity(ledger.entries, m, powers, most, with_unused, n)
 }
 
 // One term of a sum, once it's over the common denominator.
@@ -219,7 +253,7 @@ proof fn term_fits(
   common: [Int],
   excess: Int,
 ) {
-  spec (m, n) = (ledger.measure, ledger.extents.size)
+  spec (m, n) = (ledger.measure, ledger.entries.size)
   spec factor = denominator(ledger.divisors, lacks)
 
   require ledger.is_sound(), ledger.covers(x, a), add_up(a.powers, lacks, common, n)
@@ -228,7 +262,7 @@ proof fn term_fits(
   claim fits(:product(a.numerator, factor), m, ledger.charge(common) + excess)
 
   limit = ledger.charge(a.powers) + x.excess.on(m)
-  adding_charges(ledger.extents, m, a.powers, lacks, common, n)
+  adding_charges(ledger.entries, m, a.powers, lacks, common, n)
   denominator_fits(ledger, lacks, n)
   product_fits(a.numerator, limit, factor, ledger.charge(lacks), m)
   fits_more(
@@ -240,13 +274,13 @@ proof fn term_fits(
 }
 
 proof fn sum_is_covered(ledger: Ledger, x: Shape, a: Quotient, y: Shape, b: Quotient) {
-  spec (shape, sum) = (x.add(y, ledger.total), a.plus(b, ledger.divisors))
+  spec (shape, sum) = (x.add(y, ledger.totals), a.plus(b, ledger.divisors))
 
   require ledger.is_sound(), ledger.covers(x, a), ledger.covers(y, b)
 
   claim ledger.covers(shape, sum)
 
-  (m, n) = (ledger.measure, ledger.extents.size)
+  (m, n) = (ledger.measure, ledger.entries.size)
   (a_lacks, b_lacks) = (lacking(a.powers, b.powers), lacking(b.powers, a.powers))
   common_powers(a.powers, b.powers, n)
   prove fits(sum.numerator, m, ledger.charge(sum.powers) + shape.excess.on(m)) by {
@@ -259,9 +293,9 @@ proof fn sum_is_covered(ledger: Ledger, x: Shape, a: Quotient, y: Shape, b: Quot
 
   unfold ledger.covers(x, a)
   prove min(ledger.charge(sum.powers), huge) <= shape.denominator.on(m) by {
-    within_all_divisors(ledger, sum.powers, shape.multiplicity)
-    adding_charges(ledger.extents, m, a.powers, a_lacks, sum.powers, n)
-    adding_charges(ledger.extents, m, a_lacks, lacking(a_lacks, b.powers), b.powers, n)
+    within_all_divisors(ledger, sum.powers, shape)
+    adding_charges(ledger.entries, m, a.powers, a_lacks, sum.powers, n)
+    adding_charges(ledger.entries, m, a_lacks, lacking(a_lacks, b.powers), b.powers, n)
   }
 }
 
@@ -272,10 +306,10 @@ proof fn product_is_covered(ledger: Ledger, x: Shape, a: Quotient, y: Shape, b: 
 
   claim ledger.covers(shape, product)
 
-  (m, n) = (ledger.measure, ledger.extents.size)
+  (m, n) = (ledger.measure, ledger.entries.size)
   a_limit = ledger.charge(a.powers) + x.excess.on(m)
   b_limit = ledger.charge(b.powers) + y.excess.on(m)
-  adding_charges(ledger.extents, m, a.powers, b.powers, product.powers, n)
+  adding_charges(ledger.entries, m, a.powers, b.powers, product.powers, n)
   product_fits(a.numerator, a_limit, b.numerator, b_limit, m)
 }
 
@@ -287,7 +321,7 @@ proof fn power_is_covered(ledger: Ledger, x: Shape, a: Quotient, exponent: Int, 
   claim ledger.covers(shape, raised)
 
   (m, charged) = (ledger.measure, ledger.charge(a.powers))
-  repeating_charges(ledger.extents, m, a.powers, exponent, ledger.extents.size)
+  repeating_charges(ledger.entries, m, a.powers, exponent, ledger.entries.size)
   prove fits(raised.numerator, m, charged * exponent + shape.excess.on(m)) by {
     excess = x.excess.on(m)
     power_fits(a.numerator, m, charged + excess, exponent)
@@ -316,11 +350,11 @@ proof fn ten_bits_for_three_digits(count: Int, bits: Int) {
   if count >= 3 { ten_bits_for_three_digits(count - 3, bits - 10) }
 }
 
-// The variables of `measure`, and the extent that it added to `total` for each divisor.
+// The variables of `measure`, and what it added to `totals` for each divisor.
 spec data Progress {
   stack: List<Shape> = [],
-  total: Extent = Extent {},
-  extents: List<Extent> = [],
+  totals: Totals = Totals {},
+  entries: List<Entry> = [],
 }
 
 spec fn Progress.item(self, position: Int) -> Shape {
@@ -328,7 +362,7 @@ spec fn Progress.item(self, position: Int) -> Shape {
 }
 
 spec fn Progress.ledger(self, expansion: Expansion, measure: Measure) -> Ledger {
-  Ledger { divisors: expansion.divisors, extents: @extents, total: @total, measure }
+  Ledger { divisors: expansion.divisors, entries: @entries, totals: @totals, measure }
 }
 
 spec fn Progress.covers(self, expansion: Expansion, m: Measure) -> Bool {
@@ -348,28 +382,39 @@ spec fn leaf_extent(formula: Formula, step: formula.Step) -> Extent {
   }
 }
 
-spec fn Progress.step_shape(self, formula: Formula, step: formula.Step) -> Shape {
+spec fn Progress.step_shape(self, formula: Formula, step: formula.Step, is_used: Bool) -> Shape {
   last = @item(@stack.size - 1)
   match step {
     :number(_) | :long_number(_) | :variable(_) => Shape { excess: leaf_extent(formula, step) }
     :part(index) => @item(index)
     :negate => last
-    :reciprocal => Shape { denominator: last.numerator(), multiplicity: 1 }
-    :add => last.add(@item(@stack.size - 2), @total)
+    :reciprocal => Shape {
+      denominator: last.numerator(),
+      multiplicity: 1,
+      has_unused_divisor: not is_used,
+    }
+    :add => last.add(@item(@stack.size - 2), @totals)
     :multiply => last.multiply(@item(@stack.size - 2))
     :power(_) | :long_power(_) => last.power(i128(min(constant_of(formula, step), huge)))
   }
 }
 
-spec fn progress_after(formula: Formula, count: Int) -> Progress {
+// The bounds hold whichever steps are called used.
+spec fn progress_after(formula: Formula, used: [Bool], count: Int) -> Progress {
   decreases max(count, 0)
 
   if not 0 < count <= formula.steps.size { return Progress {} }
-  (earlier, step) = (progress_after(formula, count - 1), formula.steps[count - 1])
-  stack = earlier.stack[..kept_by(step, earlier.stack.size)] + [earlier.step_shape(formula, step)]
+  (earlier, step) = (progress_after(formula, used, count - 1), formula.steps[count - 1])
+  is_used = used.get(count - 1) == true
+  stack = earlier.stack[..kept_by(step, earlier.stack.size)]
+    + [earlier.step_shape(formula, step, is_used)]
   if step is not :reciprocal { return Progress { ..earlier, stack } }
   extent = earlier.item(earlier.stack.size - 1).numerator()
-  Progress { stack, total: earlier.total.plus(extent), extents: earlier.extents + [extent] }
+  Progress {
+    stack,
+    totals: earlier.totals.with_divisor(extent, is_used),
+    entries: earlier.entries + [Entry { extent, is_used }],
+  }
 }
 
 proof fn leaf_fits(formula: Formula, step: formula.Step, expansion: Expansion, m: Measure) {
@@ -397,18 +442,19 @@ proof fn item_is_covered(progress: Progress, expansion: Expansion, m: Measure, p
 proof fn step_is_covered(
   formula: Formula,
   step: formula.Step,
+  is_used: Bool,
   progress: Progress,
   expansion: Expansion,
   m: Measure,
 ) {
   spec (ledger, last) = (progress.ledger(expansion, m), progress.stack.size - 1)
   spec (x, a) = (progress.item(last), expansion.item(last))
-  spec next = if step is :reciprocal { ledger.with_divisor(x, a) } else { ledger }
+  spec next = if step is :reciprocal { ledger.with_divisor(x, a, is_used) } else { ledger }
   spec quotient = expansion.step_quotient(formula, step)
 
   require progress.covers(expansion, m)
 
-  claim next.is_sound() and next.covers(progress.step_shape(formula, step), quotient)
+  claim next.is_sound() and next.covers(progress.step_shape(formula, step, is_used), quotient)
 
   (y, b) = (progress.item(last - 1), expansion.item(last - 1))
   item_is_covered(progress, expansion, m, last)
@@ -420,7 +466,7 @@ proof fn step_is_covered(
 
   if step is :part(index) { item_is_covered(progress, expansion, m, index) }
   if step is :negate { negation_is_covered(ledger, x, a) }
-  if step is :reciprocal { reciprocal_is_covered(ledger, x, a) }
+  if step is :reciprocal { reciprocal_is_covered(ledger, x, a, is_used) }
   if step is :add { sum_is_covered(ledger, x, a, y, b) }
   if step is :multiply { product_is_covered(ledger, x, a, y, b) }
   if step is :power(_) | :long_power(_) {
@@ -429,20 +475,21 @@ proof fn step_is_covered(
   }
 }
 
-proof fn steps_are_covered(formula: Formula, m: Measure, count: Int) {
+proof fn steps_are_covered(formula: Formula, used: [Bool], m: Measure, count: Int) {
   require 0 <= count <= formula.steps.size
   decreases count
-  claim progress_after(formula, count).covers(expansion_after(formula, count), m)
+  claim progress_after(formula, used, count).covers(expansion_after(formula, count), m)
 
   if count > 0 {
     (progress, expansion) =
-      (progress_after(formula, count - 1), expansion_after(formula, count - 1))
-    next = progress_after(formula, count).ledger(expansion_after(formula, count), m)
+      (progress_after(formula, used, count - 1), expansion_after(formula, count - 1))
+    next = progress_after(formula, used, count).ledger(expansion_after(formula, count), m)
     (x, a) = (progress.item(progress.stack.size - 1), expansion.item(progress.stack.size - 1))
-    steps_are_covered(formula, m, count - 1)
-    step_is_covered(formula, formula.steps[count - 1], progress, expansion, m)
+    is_used = used.get(count - 1) == true
+    steps_are_covered(formula, used, m, count - 1)
+    step_is_covered(formula, formula.steps[count - 1], is_used, progress, expansion, m)
     prove every i, shape in progress.stack { next.covers(shape, expansion.stack[i]) } by {
-      still_covered(progress.ledger(expansion, m), x, a, shape, expansion.stack[i])
+      still_covered(progress.ledger(expansion, m), x, a, is_used, shape, expansion.stack[i])
     }
   }
 }
@@ -456,31 +503,31 @@ spec fn Bound.covers_on(self, ratio: Ratio, m: Measure) -> Bool {
     and fits(ratio.numerator, m, @denominator_limit(m) + @shape.excess.on(m))
 }
 
-spec fn final_bound(formula: Formula, position: Int) -> Bound {
-  progress = progress_after(formula, formula.steps.size)
-  Bound { shape: progress.item(position), divisors: progress.total }
+spec fn final_bound(formula: Formula, used: [Bool], position: Int) -> Bound {
+  progress = progress_after(formula, used, formula.steps.size)
+  progress.item(position).bound(progress.totals)
 }
 
-proof fn ratio_is_covered_on(formula: Formula, position: Int, m: Measure) {
-  spec (bound, ratio) = (final_bound(formula, position), part_ratio(formula, position))
+proof fn ratio_is_covered_on(formula: Formula, used: [Bool], position: Int, m: Measure) {
+  spec (bound, ratio) = (final_bound(formula, used, position), part_ratio(formula, position))
   claim bound.covers_on(ratio, m)
 
   count = formula.steps.size
-  (progress, expansion) = (progress_after(formula, count), expansion_after(formula, count))
+  (progress, expansion) = (progress_after(formula, used, count), expansion_after(formula, count))
   (ledger, a) = (progress.ledger(expansion, m), expansion.item(position))
   (limit, excess) = (bound.denominator_limit(m), bound.shape.excess.on(m))
-  steps_are_covered(formula, m, count)
-  within_all_divisors(ledger, a.powers, bound.shape.multiplicity)
-  denominator_fits(ledger, a.powers, ledger.extents.size)
+  steps_are_covered(formula, used, m, count)
+  within_all_divisors(ledger, a.powers, bound.shape)
+  denominator_fits(ledger, a.powers, ledger.entries.size)
   fits_more(ratio.denominator, m, ledger.charge(a.powers), limit)
   fits_more(ratio.numerator, m, ledger.charge(a.powers) + excess, limit + excess)
 }
 
-proof fn ratio_is_covered(formula: Formula, position: Int) {
-  claim final_bound(formula, position).covers(part_ratio(formula, position))
+proof fn ratio_is_covered(formula: Formula, used: [Bool], position: Int) {
+  claim final_bound(formula, used, position).covers(part_ratio(formula, position))
 
-  ratio_is_covered_on(formula, position, :degree)
-  ratio_is_covered_on(formula, position, :bits)  // The same argument bounds the coefficients.
+  ratio_is_covered_on(formula, used, position, :degree)
+  ratio_is_covered_on(formula, used, position, :bits)  // The same argument bounds the coefficients.
 }
 
 proof fn gap_fits(first: Bound, a: Ratio, second: Bound, b: Ratio, m: Measure) {
