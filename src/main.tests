@@ -123,3 +123,10 @@ test "a renamed part is listed under both names" with scenarios {
     expect run_command("compare a b").stdout.ends_with(expected)
   })
 }
+
+test "a name may be in an alphabet that writes some of its letters as marks" with scenarios {
+  with_formulas("मूल्य * (น้ำ + விலை)", "น้ำ * मूल्य + விலை * मूल्य", () => {
+    output = run_command("compare a b")
+    expect output.stderr == "" and output.exit_code == 0
+  })
+}
