@@ -1,3 +1,5 @@
+import unicode
+
 fn problem(source: Str) -> Text {
   _ = parse(source) catch e { return "{e.line}:{e.column}: {e.message}" }
   "none"
@@ -56,4 +58,30 @@ test "a mistake is reported with its place" {
 
 test "the formula's own name is checked too, so one that comes first isn't taken for a part" {
   expect problem("f = u * u\nu = x + 1") == "2:1: u is used before it's defined"
+}
+
+fn characters(property: Str) -> List<Char> {
+  ranges = unicode.property_ranges(property) else panic("no such property")
+  var found = List<Char>()
+  for range in ranges.chunks(2) {
+    for code in range[0]..=range[1] { found.push(Char.of(u32(code)) else continue) }
+  }
+
+  found
+}
+
+test "every letter and mark can be in a name, which is the same name however it's encoded" {
+  for char in characters(each("Letter", "Mark")) {
+    if unicode.is_default_ignorable(char) { continue }
+    name = "x{char}"
+    (composed, decomposed) = (unicode.nfc(name), unicode.nfd(name))
+    expect parse("{name} + {composed} + {decomposed}").variables == [composed]
+    expect parse("{decomposed} = 1; {name} + {composed}").variables == []
+  }
+}
+
+test "no invisible character can make two names differ" {
+  for char in characters("Default_Ignorable_Code_Point") {
+    expect problem("x{char}").starts_with("1:2: unexpected character")
+  }
 }
