@@ -21,7 +21,9 @@
 - Each chance of error is for its own line of the report, and not for all of them together.
 - A name that's a part in one formula and a variable in the other is refused. The formulas' own
   names needn't match.
-- Names are compared byte for byte. The report lists variables that only one formula has.
+- Names are compared, and printed, in Unicode's form NFC, so it doesn't matter how an accent is
+  stored. A name can't start with a mark, or have an invisible character. The report lists variables
+  that only one formula has.
 - An exponent may be written out at any length, but one whose arithmetic needs numbers of more than
   about a million bits is refused, since a tower of powers would use up all memory.
 - `replay` refuses a report that has no witness, or whose witness lacks one of the variables.

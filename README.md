@@ -77,8 +77,8 @@ reach about 2^122, beyond which these primes say nothing about the chance of err
 - Numbers may have any length, and decimals such as `0.1` and `6.02e23` are exact.
 - An exponent is a constant with a whole value, as in `x^-3` or `x^(10^30 + 1)`. It may use named
   parts, but not variables.
-- A name is made of letters in any alphabet, digits and `_`. Any name that isn't defined is a
-  variable, even `pi`, `e` or `i`. There are no functions.
+- A name is made of letters in any alphabet, with their marks and accents, the digits 0 to 9 and
+  `_`. Any name that isn't defined is a variable, even `pi`, `e` or `i`. There are no functions.
 
 ## What's proved, and what's tested
 

@@ -39,6 +39,9 @@ pub fn Lexer.new(source: Str) -> Lexer {
 // The current token's text. A label's is just its name.
 pub fn Lexer.text(self) -> Str { @source[@start..@end] }
 
+// The current name or label, in one encoding for all the ways to store its accents.
+pub fn Lexer.name(self) -> Text { unicode.nfc(@text()) }
+
 pub fn Lexer.error(self, message: Str) -> scan.ParseError { @error_at(@start, message) }
 
 pub fn Lexer.error_at(self, offset: Size, message: Str) -> scan.ParseError {
@@ -100,7 +103,7 @@ fn Lexer.number_end(self) -> Size {
 fn Lexer.name_end(self) -> Size {
   var at = @source.skip(@start, name_bytes)
   while @source.decode_char(at) is some((char, size)) {
-    if size == 1 or not unicode.is_letter(char) {
+    if size == 1 or not fits_in_name(char, is_first: at == @start) {
       if at > @start { break }
       fail @error("unexpected character {char} (U+{Int(char).hex(4).upper_ascii()})")
     }
@@ -109,4 +112,10 @@ fn Lexer.name_end(self) -> Size {
   }
 
   at
+}
+
+// Many alphabets write a vowel or an accent as a mark on the letter before it.
+fn fits_in_name(char: Char, is_first: Bool) -> Bool {
+  is_mark = unicode.category(char) is :nonspacing_mark | :spacing_mark | :enclosing_mark
+  (unicode.is_letter(char) or (is_mark and not is_first)) and not unicode.is_default_ignorable(char)
 }

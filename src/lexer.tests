@@ -27,4 +27,5 @@ expect tokens("1 +\n x²") fails scan.ParseError {
   ..,
 }
 
+expect tokens("2\u{304}") fails scan.ParseError { column: 2, .. }  // A mark can't start a name.
 expect tokens("2 = x") fails scan.ParseError { message: "only a name can come before =", .. }

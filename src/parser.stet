@@ -56,7 +56,7 @@ pub fn parse(source: Str) -> Formula {
 fn Parser.read_label(edit self) -> Text? {
   if @lexer.token is not :label { return none }
 
-  name: Text = @lexer.text()
+  name = @lexer.name()
   @lexer.advance()
   name
 }
@@ -119,7 +119,7 @@ fn Parser.read_operand(edit self) {
 }
 
 fn Parser.read_name(edit self) {
-  name = @lexer.text()
+  name = @lexer.name()
   match @names.get_or_insert(name, :variable(u32(@formula.variables.size))) {
     :part(index) => @formula.steps.push(:part(index))
     :variable(index) => {

@@ -1,4 +1,5 @@
 // A point where the formulas, or some of their named parts, are defined and differ.
+import unicode
 import ./divisibility { is_prime }
 import ./evaluation { Point }
 import ./field { Modulus, Natural }
@@ -72,7 +73,7 @@ pub fn read_all(report: Str, pair: Pair) -> List<Witness> {
     var witness = Witness { point: Point { prime, variables: Map() }, mismatches: [] }
     for index in start + 1..lines.size {
       entry = lines[index].strip_prefix("  ") else break
-      witness.read_entry(entry, positions) catch problem {
+      witness.read_entry(unicode.nfc(entry), positions) catch problem {
         fail Damage { line: index + 1, problem }
       }
     }

@@ -27,6 +27,12 @@ test "a mismatch between parts with different names reads back" {
   expect read_all(witness.describe(pair), pair) == [witness]
 }
 
+test "a witness's names may be in another encoding" {
+  pair = Pair(parse("\u{e9} = \u{3a9}; 0"), parse("\u{e9} = 0; 0"))
+  entries = "  \u{2126} = 5\n  part e\u{301}: 5 != 0"
+  expect read_all("{heading}{i128.max_value()}\n{entries}", pair)[0].reproduces(pair)
+}
+
 fn read_lines(lines: Str, prime: i128 = i128.max_value()) -> List<Witness> {
   read_all("{heading}{prime}\n{lines}", Pair(parse("1/x"), parse("x")))
 }
