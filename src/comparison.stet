@@ -120,11 +120,21 @@ spec fn Check.follows(self, earlier: Check, pair: Pair, point: Point) -> Bool {
     and @tally.agreed <= earlier.tally.agreed + Int(may_agree(pair, @subject, point))
 }
 
+// An open check counts the trial's true outcome, so it never passes over a mismatch and tries
+// again.
+spec fn Check.has_counted(self, earlier: Check, pair: Pair, point: Point) -> Bool {
+  if earlier.tally.verdict() is not none { return self == earlier }
+  if is_prime(point.prime) {
+    @tally.has_counted(pair.exact_outcome(@subject, point), earlier.tally)
+  }
+}
+
 fn Comparison.run_trial(edit self, pair: Pair, take point: Point) {
   claim if (old self).has_each_witness() { @has_each_witness() }
   claim if (old self).has_true_witnesses(pair) { @has_true_witnesses(pair) }
   claim @checks.size == old @checks.size
   claim every i, check in @checks { check.follows((old @checks)[i], pair, point) }
+  claim every i, check in @checks { check.has_counted((old @checks)[i], pair, point) }
 
   trial = pair.trial(point)
   var mismatches = List<Mismatch>()

@@ -66,10 +66,15 @@ pub fn Tally.new(extent: Extent, wanted_bits: ErrorBits) -> Tally {
   Tally { extent, wanted_bits, trial_bits: bits_per_trial(extent) }
 }
 
+pub spec fn Tally.has_counted(self, outcome: Outcome, earlier: Tally) -> Bool {
+  @agreed == earlier.agreed + Int(outcome is :agreed)
+    and @discarded == earlier.discarded + Int(outcome is :discarded)
+    and @has_mismatch == (earlier.has_mismatch or outcome is :mismatched)
+}
+
 pub fn Tally.record(edit self, outcome: Outcome) {
   proved require @verdict() is none
-  claim @agreed == old @agreed + if outcome is :agreed { 1 } else { 0 }
-  claim @has_mismatch == (old @has_mismatch or outcome is :mismatched)
+  claim @has_counted(outcome, old self)
   claim if outcome is :discarded { @discards_in_a_row == old @discards_in_a_row + 1 }
   claim @extent == old @extent and @wanted_bits == old @wanted_bits
 
