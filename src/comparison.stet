@@ -5,7 +5,7 @@ import ./divisibility { is_prime }
 import ./evaluation { Point }
 import ./matching { match_parts }
 import ./pair { Mismatch, Pair, Subject, mismatch_is_exact, outcome_is_exact }
-import ./tally { ErrorBits, Tally, Verdict }
+import ./tally { ErrorBits, Outcome, Tally, Verdict }
 import ./witness { Witness }
 
 pub data Check { subject: Subject, tally: Tally }
@@ -32,15 +32,19 @@ spec fn Comparison.has_true_witnesses(self, pair: Pair) -> Bool {
 }
 
 // A composite modulus may show anything, which the bound on a trial allows for.
-spec fn may_agree(pair: Pair, subject: Subject, point: Point?) -> Bool {
+spec fn may_show(pair: Pair, subject: Subject, point: Point?, outcome: Outcome) -> Bool {
   point is some(drawn)
-    and (pair.exact_outcome(subject, drawn) is :agreed or not is_prime(drawn.prime))
+    and (pair.exact_outcome(subject, drawn) == outcome or not is_prime(drawn.prime))
 }
 
-spec fn has_earned_agreements(checks: [Check], pair: Pair) -> Bool {
+spec fn times_shown(pair: Pair, subject: Subject, outcome: Outcome) -> Int {
+  Pair.random_point.calls.count(call => may_show(pair, subject, call.result, outcome))
+}
+
+spec fn has_earned_counts(checks: [Check], pair: Pair) -> Bool {
   every check in checks {
-    check.tally.agreed
-      <= Pair.random_point.calls.count(call => may_agree(pair, check.subject, call.result))
+    check.tally.agreed <= times_shown(pair, check.subject, :agreed)
+      and check.tally.discarded <= times_shown(pair, check.subject, :discarded)
   }
 }
 
@@ -70,15 +74,15 @@ pub fn compare(pair: Pair, wanted_bits: ErrorBits) -> Comparison {
   }
 
   // Each agreement is at a point of its own, which was drawn after the parts were matched, and
-  // where neither side divides by zero.
-  claim after match_parts returned _ { has_earned_agreements(result.checks, pair) }
+  // where neither side divides by zero. Each discard is at one where a side does.
+  claim after match_parts returned _ { has_earned_counts(result.checks, pair) }
 
   var comparison = plan(pair, match_parts(pair), wanted_bits)
   while comparison.checks.any(check => check.tally.verdict() is none) {
     // Each trial keeps what's claimed of the result.
     invariant comparison.is_planned(pair, wanted_bits)
     invariant comparison.has_each_witness() and comparison.has_true_witnesses(pair)
-    invariant after match_parts returned _ { has_earned_agreements(comparison.checks, pair) }
+    invariant after match_parts returned _ { has_earned_counts(comparison.checks, pair) }
 
     comparison.run_trial(pair, pair.random_point())
   }
@@ -95,7 +99,7 @@ pub fn Comparison.parts(self) -> [Check] { @checks[1..] }
 fn plan(pair: Pair, parts: [Subject], wanted_bits: ErrorBits) -> Comparison {
   claim result.is_planned(pair, wanted_bits)
   claim result.witnesses.is_empty() and result.has_each_witness()
-  claim every check in result.checks { check.tally.agreed == 0 }
+  claim every check in result.checks { check.tally.agreed == 0 and check.tally.discarded == 0 }
 
   (first, second) =
     parallel.both_complete(() => bounds.measure(pair.first), () => bounds.measure(pair.second))
@@ -112,12 +116,14 @@ fn plan(pair: Pair, parts: [Subject], wanted_bits: ErrorBits) -> Comparison {
   Comparison { checks }
 }
 
-// One trial keeps a check's target, and adds at most one agreement.
+// One trial keeps a check's target, and adds at most one agreement or discard.
 spec fn Check.follows(self, earlier: Check, pair: Pair, point: Point) -> Bool {
   @subject == earlier.subject
     and @tally.extent == earlier.tally.extent
     and @tally.wanted_bits == earlier.tally.wanted_bits
-    and @tally.agreed <= earlier.tally.agreed + Int(may_agree(pair, @subject, point))
+    and @tally.agreed <= earlier.tally.agreed + Int(may_show(pair, @subject, point, :agreed))
+    and @tally.discarded
+      <= earlier.tally.discarded + Int(may_show(pair, @subject, point, :discarded))
 }
 
 // An open check counts the trial's true outcome, so it never passes over a mismatch and tries

@@ -56,11 +56,12 @@ pub type Tally {
   discards_in_a_row: Int = 0,
   pub readonly has_mismatch: Bool = false,
 }
-  claim @agreed >= 0
+  claim @agreed >= 0 and 0 <= @discards_in_a_row <= @discarded
   claim @trial_bits == 0 or (@trial_bits > 0 and risk(@extent) * pow2(@trial_bits) <= 1 << 126)
+  claim risk(@extent) * pow2(@trial_bits + 1) > 1 << 126
 
 pub fn Tally.new(extent: Extent, wanted_bits: ErrorBits) -> Tally {
-  claim result.agreed == 0 and not result.has_mismatch
+  claim result.agreed == 0 and result.discarded == 0 and not result.has_mismatch
   claim result.extent == extent and result.wanted_bits == wanted_bits
 
   Tally { extent, wanted_bits, trial_bits: bits_per_trial(extent) }
@@ -104,6 +105,10 @@ pub fn Tally.verdict(self) -> Verdict? {
 
   // There are no more tries than `risk` allows for.
   claim if result is none { @discards_in_a_row < max_discards_in_a_row }
+
+  // It's undecided only for the reasons that README.md gives.
+  claim if result is some(:undefined) { @discards_in_a_row >= 8 }
+  claim if result is some(:too_large) { @extent.degree + 2 * @extent.bits >= 1 << 122 }
 
   if @has_mismatch { return :different }
 
