@@ -64,7 +64,8 @@ run to run, so `replay` checks the witnesses in a saved report.
 | 3 | undecided | |
 
 It's undecided if eight trials in a row divide by zero, or if no difference is found and the bounds
-reach about 2^122, beyond which these primes say nothing about the chance of error.
+reach about 2^122, beyond which these primes say nothing about the chance of error. The bounds
+don't see factors cancel, so a recurrence such as `z2 = (r*z1 + 1)/z1` gets there in about 120 steps.
 
 ## Notation
 
@@ -93,6 +94,8 @@ Proved, of the formulas and of each pair of named parts, **wherever the modulus 
   they differ there in ordinary arithmetic, and it has their two remainders. `replay`'s check
   accepts exactly the true witnesses.
 - A trial is discarded just if a side divides by zero, and then it never counts as agreement.
+  A trial in which the sides differ is never passed over while a verdict is still needed.
+- It's undecided only after eight discarded trials, or if the bounds reach about 2^122.
 - There are no more agreements than there were newly drawn primes and points at which the two sides
   agree. The trial that matches renamed parts isn't among those.
 - A trial agrees only at a root of the difference's numerator. That polynomial isn't zero if the
@@ -115,7 +118,8 @@ Only tested:
 - Parsing and the arithmetic of exponents, against exact fractions, the tests' own and Python's.
 - That a round of the prime test is Miller-Rabin's, and how random bits become a number or a prime.
 - Which parts are paired.
-- That the bounds are small enough to be useful, and that ordinary formulas aren't "undecided".
+- That the bounds are small enough to be useful, and that parts which the formula doesn't use leave
+  its bounds alone.
 - The exit codes, the report's numbers and wording, such as "not proven", and reading it back.
 
 Checked at run time: each modular inversion is multiplied back, since the prime test is only
