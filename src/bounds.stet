@@ -98,8 +98,6 @@ pub proof fn difference_is_a_bound(first: Bound, a: Ratio, second: Bound, b: Rat
   require first.covers(a), second.covers(b)
   claim difference(first, second).bounds(a.gap(b))
 
-  unfold first.covers(a)
-  unfold second.covers(b)
   gap_fits(first, a, second, b, :degree)
   gap_fits(first, a, second, b, :bits)  // The same argument bounds the coefficients.
 }

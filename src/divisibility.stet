@@ -97,6 +97,8 @@ pub proof fn ratio_power(p: Int, a: Int, b: Int, c: Int, d: Int, n: Int) {
     ratio_power(p, a, b, c, d, n - 1)
     prime_divides_product(p, b, b.power(n - 1))
     prime_divides_product(p, d, d.power(n - 1))
+
+    // The cross products for n are those for 1, times those for n - 1.
     congruent_products(
       p,
       a * d,

@@ -122,8 +122,6 @@ pub fn evaluate(formula: Formula, point: Point) -> Values {
       }
     }
 
-    prove stack == operands[..kept_by(step, operands.size)]
-    proof if is_prime(field.modulus) { pushing(field, operands, value, formula, point, done) }
     stack.push(value)
   }
 

@@ -291,7 +291,6 @@ proof fn sum_is_covered(ledger: Ledger, x: Shape, a: Quotient, y: Shape, b: Quot
     if sum.numerator is :sum(left, right) { sum_fits(left, right, m, limit) }
   }
 
-  unfold ledger.covers(x, a)
   prove min(ledger.charge(sum.powers), huge) <= shape.denominator.on(m) by {
     within_all_divisors(ledger, sum.powers, shape)
     adding_charges(ledger.entries, m, a.powers, a_lacks, sum.powers, n)

@@ -26,8 +26,6 @@ pub proof fn whole_is_exact(field: Field, a: Residue, number: Int) {
 pub proof fn negate_is_exact(field: Field, operand: Value?, x: Fraction) {
   require is_prime(field.modulus), represents(field, operand, x)
   claim represents(field, negate(field, operand), x.negated())
-
-  unfold represents(field, operand, x)
 }
 
 pub proof fn reciprocal_is_exact(field: Field, operand: Value?, x: Fraction) {
@@ -188,26 +186,6 @@ proof fn operations_are_exact(field: Field, stack: [Value?], exact: [Fraction]) 
     add_is_exact(field, stack[last], exact[last], stack[last - 1], exact[last - 1])
     multiply_is_exact(field, stack[last], exact[last], stack[last - 1], exact[last - 1])
   }
-}
-
-proof fn pushing(
-  field: Field,
-  stack: [Value?],
-  value: Value?,
-  formula: Formula,
-  point: Point,
-  done: Int,
-) {
-  spec exact = stack_after(formula, point.variables, done)
-
-  require 0 <= done < formula.steps.size, all_represent(field, stack, exact)
-  require represents(field, value, step_value(formula, point.variables, formula.steps[done], exact))
-
-  claim all_represent(
-    field,
-    stack[..kept_by(formula.steps[done], stack.size)] + [value],
-    stack_after(formula, point.variables, done + 1),
-  )
 }
 
 proof fn joined_digits(front: [u8], back: [u8]) {

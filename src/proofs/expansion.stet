@@ -43,7 +43,6 @@ proof fn adding_powers(
     adding_powers(divisors, at, a, b, c, n - 1)
     power_of_sum(divisors[n - 1].value(at), power_at(a, n - 1), power_at(b, n - 1))
     last_factor(divisors, at, a, n)
-    last_factor(divisors, at, b, n)
   }
 }
 
@@ -113,7 +112,6 @@ proof fn flipped_matches(divisors: [Polynomial], at: Map<Text, Natural>, a: Quot
   claim a.flipped(divisors).matches(more, at, x.flipped())
 
   no_powers(more, at, only(divisors.size), divisors.size)
-  last_factor(more, at, only(divisors.size), more.size)
   prove denominator(more, only(divisors.size)).value(at) == a.numerator.value(at)
   flipped_fraction(a.numerator.value(at), denominator(divisors, a.powers).value(at), x)
 }

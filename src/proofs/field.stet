@@ -29,7 +29,6 @@ proof fn scaled_form(field: Field, a: Residue, number: Int) {
   m = field.modulus
   unscale = halved(m, 128)
   halving_undoes_doubling(m, 128)
-  pow2_is_shift(128)
   plain = field.value(a) - number
   stored = a.scaled - number * (1 << 128)
   if divides(m, plain) {
@@ -103,12 +102,8 @@ proof fn entering(field: Field, number: Natural, a: Residue) {
   require field.stands_for(a, field.value(Residue { scaled: number }) * field.value(field.scale))
   claim field.stands_for(a, number)
 
-  m = field.modulus
-  raw = field.value(Residue { scaled: number })
   constants(field)
   scaled_form(field, field.scale, field.one.scaled)
-  scale = field.value(field.scale)
-  transitive(m, field.value(a), raw * scale, number)
 }
 
 proof fn leaving(field: Field, a: Residue, number: i128) {
@@ -186,12 +181,6 @@ proof fn inverse_of_product(field: Field, inverse: Residue, a: Residue, b: Resid
   require field.holds(a), field.holds(b), field.is_inverse(inverse, field.multiply(a, b))
   claim field.is_inverse(field.multiply(a, inverse), b)
   claim field.is_inverse(field.multiply(inverse, b), a)
-
-  (m, x, y, z) = (field.modulus, field.value(a), field.value(b), field.value(inverse))
-  xy = field.value(field.multiply(a, b))
-  zy = field.value(field.multiply(inverse, b))
-  combination(m, x * y * z - 1, xy * z - 1, 1, xy - x * y, -z)
-  combination(m, x * zy - 1, x * y * z - 1, 1, zy - z * y, x)
 }
 
 pub proof fn sum_of(field: Field, a: Residue, x: Int, b: Residue, y: Int) {

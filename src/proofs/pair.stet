@@ -50,7 +50,6 @@ pub proof fn mismatch_is_exact(
   values_are_exact(trial, pair, point, mismatch.subject)
   if trial.values(mismatch.subject) is (some(a), some(b)) {
     equals_is_exact(trial.field, a, x, b, y)
-    small_multiple(p, 0)
     if found is some(numbers) {
       number_is_exact(trial.field, a, x, numbers.first)
       same_remainder(p, x, numbers.first, y, numbers.second)
