@@ -7,14 +7,14 @@
   to give any bound? Here there is a third answer, "undecided".
 - Must long recurrences that divide by their own results be decided? Here their bounds can double
   with each step, so from about 120 steps equal ones are "undecided", though differences are still
-  found. Examples are `z2 = (r*z1 + 1)/z1`, a resistor ladder, and the sum of a loan's monthly ratios
-  of interest to balance. Deciding them needs bounds that follow each factor, and cancel it.
+  found. Examples are `z2 = (r*z1 + 1)/z1`, a resistor ladder, and the sum of a loan's monthly
+  ratios of interest to balance. Deciding them needs bounds that follow each factor, and cancel it.
 - Should names that only look alike, or look like powers, be refused? Here `xⁿ` is one name, since
   ⁿ is a letter, and the micro sign isn't Greek mu. So `xⁿ` and `x^n` are "different", and the only
   hint is the report's list of variables that one formula lacks.
-- Should a file be refused if its layout suggests another formula? Here a last line `-u` with no name
-  or `;` continues the line above. And if both files end with `n = 3`, that's the formula, so the exit
-  code is 0 even if an earlier `f` is reported as different.
+- Should a file be refused if its layout suggests another formula? Here a last line `-u` with no
+  name or `;` continues the line above. And if both files end with `n = 3`, that's the formula, so
+  the exit code is 0 even if an earlier `f` is reported as different.
 
 ## Rules that must always hold
 1. Formulas that are equal wherever both are defined are never reported as different.

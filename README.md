@@ -64,8 +64,8 @@ run to run, so `replay` checks the witnesses in a saved report.
 | 3 | undecided | |
 
 It's undecided if eight trials in a row divide by zero, or if no difference is found and the bounds
-reach about 2^122, beyond which these primes say nothing about the chance of error. The bounds
-don't see factors cancel, so a recurrence such as `z2 = (r*z1 + 1)/z1` gets there in about 120 steps.
+reach about 2^122, beyond which these primes say nothing about the chance of error. The bounds don't
+see factors cancel, so a recurrence such as `z2 = (r*z1 + 1)/z1` gets there in about 120 steps.
 
 ## Notation
 
