@@ -1,20 +1,7 @@
 # Notes
 
 ## Open questions
-- SPEC.md gives no notation. README.md has the one that was chosen.
-- Is `0^0` defined? Here it is 1, as in a polynomial, so `0^0` and `0` are different.
-- What should be said of formulas that are never both defined, or are too large for 127-bit primes
-  to give any bound? Here there is a third answer, "undecided".
-- Must long recurrences that divide by their own results be decided? Here their bounds can double
-  with each step, so from about 120 steps equal ones are "undecided", though differences are still
-  found. Examples are `z2 = (r*z1 + 1)/z1`, a resistor ladder, and the sum of a loan's monthly
-  ratios of interest to balance. Deciding them needs bounds that follow each factor, and cancel it.
-- Should names that only look alike, or look like powers, be refused? Here `xⁿ` is one name, since
-  ⁿ is a letter, and the micro sign isn't Greek mu. So `xⁿ` and `x^n` are "different", and the only
-  hint is the report's list of variables that one formula lacks.
-- Should a file be refused if its layout suggests another formula? Here a last line `-u` with no
-  name or `;` continues the line above. And if both files end with `n = 3`, that's the formula, so
-  the exit code is 0 even if an earlier `f` is reported as different.
+None.
 
 ## Rules that must always hold
 1. Formulas that are equal wherever both are defined are never reported as different.
@@ -22,12 +9,25 @@
 3. A trial that divides by zero is discarded, and never counts as agreement.
 4. Equality is never claimed as proven.
 5. The chance of error is never understated, and is at most what I asked for.
+6. "Probably equal" is said only if every combination in my ranges passed enough trials for the
+   chance that I asked for. None is skipped, sampled or assumed.
+7. A witness found with counters replays exactly from the report and the two formulas alone.
 
 ## Other rules
+- The notation is the one in README.md.
+- `0^0` is 1, as in a polynomial, so `0^0` and `0` are different.
+- Formulas that are never both defined, or are too large for 127-bit primes to give any bound, are
+  "undecided".
+- So are equal recurrences that divide by their own results, from about 120 steps, since their
+  bounds can double with each step. Differences between them are still found.
+- Names that only look alike, or look like powers, are accepted as different names.
+- A file's layout never decides what its formula is, and is no reason to refuse it.
 - The exit code follows the whole formulas alone, whatever their parts do.
 - A division by zero discards the trial only for the formula or parts that depend on it.
 - A part is compared with its namesake. If it has none, it's compared with the other formula's
   earliest part that had the same value in an extra trial, which doesn't count toward any bound.
+  With `--for`, the two have to match at every combination, by having the same value or by both
+  dividing by zero. A part that never has a value isn't paired that way.
 - Each chance of error is for its own line of the report, and not for all of them together.
 - A name that's a part in one formula and a variable in the other is refused. The formulas' own
   names needn't match.
@@ -37,3 +37,19 @@
 - An exponent may be written out at any length, but one whose arithmetic needs numbers of more than
   about a million bits is refused, since a tower of powers would use up all memory.
 - `replay` refuses a report that has no witness, or whose witness lacks one of the variables.
+  It reads the counters from each witness, and ignores one that neither formula has.
+
+## Rules for `--for`
+- The formulas are compared at every combination of the counters' values, as if each were written in
+  place, in parentheses. Values ascend, and the first option's counter changes slowest.
+- The formulas, or a pair of parts, are different if they differ at any combination, and otherwise
+  undecided if any is. Their line names the first such combination. A difference has a witness
+  there, and at no other.
+- The chance of error that's shown is the one that `--bits` asked for.
+- The lines on variables that only one formula has include counters, in order of first use.
+- A range's ends have up to 18 digits, and may have a minus sign, but no plus sign or space.
+- These are refused, with no report: a malformed or backward range, more than 100,000 combinations,
+  and a counter that's given twice, is a named part or is in neither formula. A formula's own name
+  isn't a named part, and doesn't count as a use of a counter.
+- So is an exponent that's refused at any combination, even if an earlier one differs. The message
+  gives its place and the first such combination.

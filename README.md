@@ -81,6 +81,14 @@ see factors cancel, so a recurrence such as `z2 = (r*z1 + 1)/z1` gets there in a
 - A name is made of letters in any alphabet, with their marks and accents, the digits 0 to 9 and
   `_`. Any name that isn't defined is a variable, even `pi`, `e` or `i`. There are no functions.
 
+Two kinds of slip are accepted without a word, so watch for them:
+- **Names that look alike are different names.** The micro sign µ isn't the Greek μ, and `xⁿ` is one
+  name, not a power, so `xⁿ` and `x^n` are "different". The only hint is the report's list of
+  variables that one formula lacks.
+- **Layout doesn't choose the formula.** A last line `-u`, with no name or `;` before it, continues
+  the line above. And if both files end with `n = 3`, that's the formula, so the exit code is 0 even
+  if an earlier `f` is reported as different.
+
 ## What's proved, and what's tested
 
 The proofs start at the parsed formulas, and end at the verdicts and witnesses, before those are
