@@ -1,5 +1,6 @@
 // Reads a formula by the shunting-yard method, which keeps waiting operators in a list.
 import big { Integer }
+import ./counters { Counter }
 import ./exponents { Calculator, read_integer }
 import ./formula { Formula, max_short_digits }
 import ./lexer { Lexer, Token }
@@ -26,30 +27,44 @@ table binary_operator(token: Token) -> Operator? {
 // `operand_start` is the first step of the operand on the operator's right.
 type Waiting { operator: Operator, offset: Size, operand_start: Size }
 
-type Meaning = variable(u32) | part(u32)
+type Meaning = variable(u32) | counter(Int) | part(u32)
 
 type Parser {
   lexer: Lexer,
+  combination: [Counter],
   formula: Formula = Formula {},
   names: Map<Text, Meaning> = Map(),
   waiting: List<Waiting> = [],
   calculator: Calculator = Calculator(),
 }
 
+// Each counter is read as its value, in parentheses.
+pub fn parse(source: Str, combination: [Counter] = []) -> Formula {
+  var parser = Parser { lexer: Lexer(source), combination }
+  parser.read_definitions()
+  parser.formula
+}
+
+// Lists the variables in order of first use. Unlike a Formula's own list, this has the counters.
+pub fn variables_and_counters(source: Str, combination: [Counter]) -> List<Text> {
+  var parser = Parser { lexer: Lexer(source), combination }
+  parser.read_definitions()
+  parser.names.keys().filter(name => parser.names[name] is not :part(_))
+}
+
 // The text is a series of definitions. The last is the formula itself, and needs no name.
-pub fn parse(source: Str) -> Formula {
-  var parser = Parser { lexer: Lexer(source) }
+fn Parser.read_definitions(edit self) {
   loop {
-    start = parser.lexer.start
-    name = parser.read_label()
-    parser.read_expression()
-    if name is some(label) { parser.check_is_new(label, start) }
-    if parser.lexer.token is :semicolon { parser.lexer.advance() }
-    if parser.lexer.token is :end { return parser.formula }
+    start = @lexer.start
+    name = @read_label()
+    @read_expression()
+    if name is some(label) { @check_is_new(label, start) }
+    if @lexer.token is :semicolon { @lexer.advance() }
+    if @lexer.token is :end { return }
 
     part_name =
-      name else fail parser.lexer.error_at(start, "only the last expression can go without a name")
-    parser.define(part_name)
+      name else fail @lexer.error_at(start, "only the last expression can go without a name")
+    @define(part_name, start)
   }
 }
 
@@ -64,12 +79,17 @@ fn Parser.read_label(edit self) -> Text? {
 fn Parser.check_is_new(self, name: Str, offset: Size) {
   match @names.get(name) {
     some(:part(_)) => fail @lexer.error_at(offset, "{name} is defined twice")
-    some(:variable(_)) => fail @lexer.error_at(offset, "{name} is used before it's defined")
+    some(:variable(_) | :counter(_)) =>
+      fail @lexer.error_at(offset, "{name} is used before it's defined")
     none => {}
   }
 }
 
-fn Parser.define(edit self, name: Str) {
+fn Parser.define(edit self, name: Str, offset: Size) {
+  if counter_value(@combination, name) is not none {
+    fail @lexer.error_at(offset, "{name} is a named part, so it can't be a counter")
+  }
+
   @names[name] = :part(u32(@formula.parts.size))
   @formula.parts.push(name)
   @calculator.end_part(@formula)
@@ -120,13 +140,26 @@ fn Parser.read_operand(edit self) {
 
 fn Parser.read_name(edit self) {
   name = @lexer.name()
-  match @names.get_or_insert(name, :variable(u32(@formula.variables.size))) {
+  meaning = @names.get_or_insert_by(name, () => match counter_value(@combination, name) {
+    some(value) => :counter(value)
+    none => :variable(u32(@formula.variables.size))
+  })
+
+  match meaning {
     :part(index) => @formula.steps.push(:part(index))
+    :counter(value) => {
+      push_digits(edit @formula, "{value.abs()}")
+      if value < 0 { @formula.steps.push(:negate) }
+    }
     :variable(index) => {
       if index == @formula.variables.size { @formula.variables.push(name) }
       @formula.steps.push(:variable(index))
     }
   }
+}
+
+fn counter_value(combination: [Counter], name: Str) -> Int? {
+  combination.first_where(counter => counter.name == name)?.value
 }
 
 // A decimal is exact: 1.25e-3 is 125 * 10^-5.
@@ -200,7 +233,8 @@ fn Parser.emit_power(edit self, caret: Waiting) {
   }
 
   exponent = @calculator.exponent(@formula, caret.operand_start) catch problem {
-    fail @lexer.error_at(caret.offset, problem.message)
+    values = if @combination.is_empty() { "" } else { " (at {counters.describe(@combination)})" }
+    fail @lexer.error_at(caret.offset, "{problem.message}{values}")
   }
 
   @formula.truncate(caret.operand_start)

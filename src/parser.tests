@@ -1,7 +1,9 @@
+import random
 import unicode
+import ./model
 
-fn problem(source: Str) -> Text {
-  _ = parse(source) catch e { return "{e.line}:{e.column}: {e.message}" }
+fn problem(source: Str, combination: [Counter] = []) -> Text {
+  _ = parse(source, combination) catch e { return "{e.line}:{e.column}: {e.message}" }
   "none"
 }
 
@@ -58,6 +60,33 @@ test "a mistake is reported with its place" {
 
 test "the formula's own name is checked too, so one that comes first isn't taken for a part" {
   expect problem("f = u * u\nu = x + 1") == "2:1: u is used before it's defined"
+}
+
+test "a counter is its value in parentheses, wherever it stands" (seed: u64) {
+  var rng = random.new(seed)
+  tree = model.random_tree(edit rng, 3).source()
+  source = "k = y*(y + 1)/2; u = y^2 - -y^3 + x^-y; {tree} / u^k + 12345678901^y"
+  for value in [0, 1, -2, 999_999_999, -1_000_000_000, 999_999_999_999_999_999] {
+    expect parse(source, [Counter { name: "y", value }]) == parse(source.replace("y", "({value})"))
+  }
+}
+
+test "a counter can't be a named part, but may share a name with the formula itself" {
+  at = [Counter { name: "n", value: 2 }]
+  expect problem("u = 1; n = 3; x^n", at) == "1:8: n is a named part, so it can't be a counter"
+  expect problem("n = n + 1", at) == "1:1: n is used before it's defined"
+  expect parse("n = x", at) == parse("x")
+}
+
+test "a refused exponent comes with the counters' values, and other mistakes don't" {
+  at = [Counter { name: "n", value: 3 }, Counter { name: "m", value: -1 }]
+  expect problem("x^(n/2)", at) == "1:2: an exponent has to be a whole number (at n = 3, m = -1)"
+  expect problem("x^n +", at) == "1:6: expected a number, a name or ("
+}
+
+test "counters are listed among the variables, even if they're only in an exponent" {
+  at = ["m", "n", "absent"].map(name => Counter { name, value: 2 })
+  expect variables_and_counters("u = x^n; m = y", at) == ["x", "n", "y"]
 }
 
 fn characters(property: Str) -> List<Char> {
