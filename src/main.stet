@@ -1,13 +1,11 @@
 // The formeq command. It reads the files, and leaves the rest to the other modules.
 import cli
 import io
-import parallel
 import system
 import ./comparison { compare }
-import ./formula { Formula }
 import ./pair { Pair }
-import ./parser { parse }
 import ./report { report }
+import ./sources { Refusal, Source, Sources }
 import ./tally { ErrorBits, Verdict }
 import ./witness
 
@@ -25,8 +23,6 @@ data CompareOptions {
 Command is cli.Cli
 CompareOptions is cli.Cli { bits as "--bits N" }
 
-type Refusal { message: Text }
-
 const refusal_code = 2
 
 table exit_code(verdict: Verdict) -> u8 {
@@ -39,22 +35,10 @@ fn read_text(file: cli.File) -> Text {
   io.read_text(file.path()) catch e { fail Refusal { message: "{e}" } }
 }
 
-fn parse_file(name: Str, source: Str) -> Formula {
-  parse(source.trim_prefix("\u{feff}")) catch e {
-    fail Refusal { message: "{name}:{e.line}:{e.column}: {e.message}" }
-  }
-}
-
-fn read_pair(first: cli.File, second: cli.File) -> Pair {
-  (first_source, second_source) = (read_text(first), read_text(second))
-  (first_formula, second_formula) = parallel.both_complete(
-    () => parse_file(first.text(), first_source),
-    () => parse_file(second.text(), second_source),
-  )
-  Pair(first_formula, second_formula) catch clash {
-    fail Refusal {
-      message: "{clash.name} is a named part in one formula, but a variable in the other",
-    }
+fn read_sources(first: cli.File, second: cli.File) -> Sources {
+  Sources {
+    first: Source { name: first.text(), text: read_text(first) },
+    second: Source { name: second.text(), text: read_text(second) },
   }
 }
 
@@ -68,15 +52,17 @@ fn run_compare(pair: Pair, options: CompareOptions) -> u8 {
   exit_code(comparison.whole().verdict())
 }
 
-fn run_replay(pair: Pair, file: cli.File) -> u8 {
+fn run_replay(sources: Sources, file: cli.File) -> u8 {
   text = read_text(file)
-  witnesses = witness.read_all(text, pair) catch damage {
+  var results = List<Bool>()
+  witness.read_each(text, sources, (found, pair) => {
+    results.push(found.reproduces(pair))
+  }) catch witness.Damage(damage) {
     fail Refusal { message: "{file.text()}:{damage.line}: {damage.problem.message}" }
   }
 
-  if witnesses.is_empty() { fail Refusal { message: "{file.text()} has no witness" } }
+  if results.is_empty() { fail Refusal { message: "{file.text()} has no witness" } }
 
-  results = witnesses.map(found => found.reproduces(pair))
   for index, reproduces in results {
     print(
       "Witness {index + 1} {if reproduces { "reproduces exactly" } else { "doesn't reproduce" }}.\n"
@@ -88,8 +74,8 @@ fn run_replay(pair: Pair, file: cli.File) -> u8 {
 
 fn run(command: Command) -> u8 {
   match command {
-    :compare(first, second, options) => run_compare(read_pair(first, second), options)
-    :replay(first, second, file) => run_replay(read_pair(first, second), file)
+    :compare(first, second, options) => run_compare(read_sources(first, second).pair(), options)
+    :replay(first, second, file) => run_replay(read_sources(first, second), file)
   }
 }
 

@@ -130,3 +130,36 @@ test "a name may be in an alphabet that writes some of its letters as marks" wit
     expect output.stderr == "" and output.exit_code == 0
   })
 }
+
+test "each witness replays at its own combination, or with none" with scenarios {
+  heading = "Witness modulo the prime {i128.max_value()}\n"
+  values = "42535295865117307932921825928971026430 != 170141183460469231731687303715884105721"
+  first = "{heading}  for n = -2\n  x = 2\n  formula: {values}\n\n"
+  second = "{heading}  for n = 3\n  x = 5\n  part g: 125 != 15\n"
+  with_formulas("g = x^n\nf = g + n\n", "g = x*n\nf = g + n\n", () => {
+    scenarios.write_file("report", first + second)
+    expect run_command("replay a b report")
+      == CommandResult { stdout: "Witness 1 reproduces exactly.\nWitness 2 reproduces exactly.\n" }
+
+    scenarios.write_file("report", second + second.replace("n = 3", "n = 4"))
+    expect run_command("replay a b report") == CommandResult {
+      exit_code: 1,
+      stdout: "Witness 1 reproduces exactly.\nWitness 2 doesn't reproduce.\n",
+    }
+
+    scenarios.write_file("a", "g = x*x*x; g + n")
+    scenarios.write_file(
+      "report",
+      second + second.replace("for ", "") + second.replace("n =", "m ="),
+    )
+    expect run_command("replay a b report")
+      == refused("report:9: this witness lacks one of the formulas' variables")
+
+    scenarios.write_file("report", second + second.replace("for ", ""))
+    expect run_command("replay a b report").exit_code == 0
+
+    scenarios.write_file("a", "g = x^(n/2); g")
+    expect run_command("replay a b report")
+      == refused("a:1:6: an exponent has to be a whole number (at n = 3)")
+  })
+}

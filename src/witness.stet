@@ -1,14 +1,17 @@
 // A point where the formulas, or some of their named parts, are defined and differ.
 import unicode
+import ./counters { Combination, Counter }
 import ./divisibility { is_prime }
 import ./evaluation { Point }
 import ./field { Modulus, Natural }
 import ./pair { Mismatch, Pair, Subject, mismatch_is_exact }
 import ./primes { is_probable_prime }
+import ./sources { Sources }
 
 const heading = "Witness modulo the prime "
 
-pub data Witness { point: Point, mismatches: List<Mismatch> }
+// A witness is about the formulas as they're parsed at its combination.
+pub data Witness { combination: Combination = [], point: Point, mismatches: List<Mismatch> }
 
 pub spec fn Witness.is_true(self, pair: Pair) -> Bool {
   every mismatch in @mismatches { mismatch.is_true(pair, @point) }
@@ -29,6 +32,7 @@ pub fn Witness.reproduces(self, pair: Pair) -> Bool {
 
 pub fn Witness.describe(self, pair: Pair) -> Text {
   var text = "{heading}{@point.prime}\n"
+  for counter in @combination { text.add("  for {counter.name} = {counter.value}\n") }
   for name, value in @point.variables { text.add("  {name} = {value}\n") }
   for mismatch in @mismatches {
     text.add("  {label(pair, mismatch.subject)}: {mismatch.first} != {mismatch.second}\n")
@@ -47,6 +51,7 @@ fn label(pair: Pair, subject: Subject) -> Text {
 pub table Problem   | message: Str {
   bad_prime         | "expected a 127-bit prime"
   bad_number        | "expected a number that's at least 0 and below the prime"
+  bad_counter       | "expected a whole number of up to 18 digits"
   bad_line          | "expected a variable's value or a mismatch"
   unknown_part      | "the formulas don't both have this part"
   repeated_variable | "this variable already has a value"
@@ -56,33 +61,50 @@ pub table Problem   | message: Str {
 
 pub data Damage { line: Int, problem: Problem }
 
-type PartPositions { first: Map<Text, Size>, second: Map<Text, Size> }
+// The formulas at one combination, and where their parts are.
+type Context {
+  combination: Combination,
+  pair: Pair,
+  first_parts: Map<Text, Size>,
+  second_parts: Map<Text, Size>,
+}
 
-// Reads back the witnesses that `describe` wrote in a report, and passes over the rest of it.
-pub fn read_all(report: Str, pair: Pair) -> List<Witness> {
-  positions = PartPositions {
-    first: pair.first.part_positions(),
-    second: pair.second.part_positions(),
-  }
+fn Context.new(sources: Sources, take combination: Combination) -> Context {
+  pair = sources.pair(combination)
+  (first_parts, second_parts) = (pair.first.part_positions(), pair.second.part_positions())
+  Context { combination, pair, first_parts, second_parts }
+}
 
+// Reads back the witnesses that `describe` wrote in a report, and passes over the rest of it. Each
+// is handed over with the formulas at its own combination.
+pub fn read_each(report: Str, sources: Sources, handle: fn(Witness, Pair)) {
   lines = report.lines()
-  var witnesses = List<Witness>()
+  var latest: Context? = none
   for start, line in lines {
     digits = line.strip_prefix(heading) else continue
     prime = read_prime(digits) else fail Damage { line: start + 1, problem: :bad_prime }
+
+    // The counters are read first, since the formulas can't be parsed without them.
     var witness = Witness { point: Point { prime, variables: Map() }, mismatches: [] }
-    for index in start + 1..lines.size {
-      entry = lines[index].strip_prefix("  ") else break
-      witness.read_entry(unicode.nfc(entry), positions) catch problem {
-        fail Damage { line: index + 1, problem }
-      }
+    for_each_entry(lines, start, entry => witness.read_counter(entry))
+    context = match take latest {
+      some(same) if same.combination == witness.combination => same
+      else => Context(sources, witness.combination)
     }
 
-    if witness.omission(pair) is some(problem) { fail Damage { line: start + 1, problem } }
-    witnesses.push(witness)
+    for_each_entry(lines, start, entry => witness.read_entry(unicode.nfc(entry), context))
+    if witness.omission(context.pair) is some(problem) { fail Damage { line: start + 1, problem } }
+    handle(witness, context.pair)
+    latest = context
   }
+}
 
-  witnesses
+// A witness's entries are the indented lines below its heading.
+fn for_each_entry(lines: [Str], heading_index: Size, read: fn(Str) fails Problem) {
+  for index in heading_index + 1..lines.size {
+    entry = lines[index].strip_prefix("  ") else break
+    read(entry) catch problem { fail Damage { line: index + 1, problem } }
+  }
 }
 
 fn read_prime(digits: Str) -> Modulus? {
@@ -90,9 +112,30 @@ fn read_prime(digits: Str) -> Modulus? {
   if is_probable_prime(prime) { prime } else { none }
 }
 
-fn Witness.read_entry(edit self, entry: Str, positions: PartPositions) {
+// Returns a counter's name and digits. The entry `for = 5` is for a variable that's named `for`.
+fn cut_counter(entry: Str) -> (Str, Str)? {
+  (name, digits) = (try entry.strip_prefix("for ")).cut_text(" = ")
+  (name, try digits)
+}
+
+fn Witness.read_counter(edit self, entry: Str) {
+  (written_name, digits) = cut_counter(entry) else return
+  name = unicode.nfc(written_name)
+  if @has_value_for(name) { fail Problem.repeated_variable }
+  value = counters.read_value(digits) else fail Problem.bad_counter
+  @combination.push(Counter { name, value })
+}
+
+fn Witness.has_value_for(self, name: Str) -> Bool {
+  @point.variables.has(name) or @combination.any(counter => counter.name == name)
+}
+
+// Reads any entry but a counter's.
+fn Witness.read_entry(edit self, entry: Str, context: Context) {
+  if cut_counter(entry) is not none { return }
+
   if entry.cut_text(" = ") is (name, some(digits)) {
-    if @point.variables.has(name) { fail Problem.repeated_variable }
+    if @has_value_for(name) { fail Problem.repeated_variable }
     @point.variables[name] = read_number(digits, @point.prime)
     return
   }
@@ -100,7 +143,7 @@ fn Witness.read_entry(edit self, entry: Str, positions: PartPositions) {
   (subject, some(values)) = entry.cut_text(": ") else fail Problem.bad_line
   (first, some(second)) = values.cut_text(" != ") else fail Problem.bad_line
   @mismatches.push(Mismatch {
-    subject: read_label(subject, positions),
+    subject: read_label(subject, context),
     first: read_number(first, @point.prime),
     second: read_number(second, @point.prime),
   })
@@ -112,13 +155,13 @@ fn read_number(digits: Str, prime: Modulus) -> Natural {
   number
 }
 
-fn read_label(text: Str, positions: PartPositions) -> Subject {
+fn read_label(text: Str, context: Context) -> Subject {
   if text == "formula" { return :whole }
 
   names = text.strip_prefix("part ") else fail Problem.bad_line
   (first_name, second_name) = names.cut_text(" and ")
-  first = positions.first.get(first_name) else fail Problem.unknown_part
-  second = positions.second.get(second_name else first_name) else fail Problem.unknown_part
+  first = context.first_parts.get(first_name) else fail Problem.unknown_part
+  second = context.second_parts.get(second_name else first_name) else fail Problem.unknown_part
   :parts(first, second)
 }
 

@@ -1,0 +1,34 @@
+// The two formulas as text. Exponents are worked out as they're parsed, so each combination of the
+// counters' values has a Pair of its own.
+import parallel
+import scan
+import ./counters { Counter }
+import ./formula { Formula }
+import ./pair { Pair }
+import ./parser { parse }
+
+pub data Refusal { message: Text }
+
+pub data Source { name: Text, text: Text }
+
+pub data Sources { first: Source, second: Source }
+
+pub fn Sources.pair(self, combination: [Counter] = []) -> Pair {
+  (first, second) =
+    parallel.both_complete(() => @first.formula(combination), () => @second.formula(combination))
+  Pair(first, second) catch clash {
+    fail Refusal {
+      message: "{clash.name} is a named part in one formula, but a variable in the other",
+    }
+  }
+}
+
+fn Source.formula(self, combination: [Counter]) -> Formula {
+  parse(@body(), combination) catch e { fail @refusal(e) }
+}
+
+fn Source.body(self) -> Str { @text.trim_prefix("\u{feff}") }
+
+fn Source.refusal(self, error: scan.ParseError) -> Refusal {
+  Refusal { message: "{@name}:{error.line}:{error.column}: {error.message}" }
+}
