@@ -77,12 +77,22 @@ pub fn compare(pair: Pair, wanted_bits: ErrorBits) -> Comparison {
   // where neither side divides by zero. Each discard is at one where a side does.
   claim after match_parts returned _ { has_earned_counts(result.checks, pair) }
 
-  var comparison = plan(pair, match_parts(pair), wanted_bits)
+  compare_parts(pair, match_parts(pair), wanted_bits)
+}
+
+// Compares the formulas, and these pairs of their parts.
+pub fn compare_parts(pair: Pair, parts: [Subject], wanted_bits: ErrorBits) -> Comparison {
+  claim result.is_planned(pair, wanted_bits)
+  claim every check in result.checks { check.tally.verdict() is not none }
+  claim result.has_each_witness() and result.has_true_witnesses(pair)
+  claim has_earned_counts(result.checks, pair)
+
+  var comparison = plan(pair, parts, wanted_bits)
   while comparison.checks.any(check => check.tally.verdict() is none) {
     // Each trial keeps what's claimed of the result.
     invariant comparison.is_planned(pair, wanted_bits)
     invariant comparison.has_each_witness() and comparison.has_true_witnesses(pair)
-    invariant after match_parts returned _ { has_earned_counts(comparison.checks, pair) }
+    invariant has_earned_counts(comparison.checks, pair)
 
     comparison.run_trial(pair, pair.random_point())
   }
