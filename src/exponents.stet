@@ -6,7 +6,7 @@ import ./formula { Formula, Step, pop_operand }
 const max_bits = 1_000_000
 
 pub table Problem | message: Str {
-  not_constant    | "an exponent can't depend on a variable"
+  not_constant    | "an exponent can't depend on a variable, unless --for gives it a range"
   not_whole       | "an exponent has to be a whole number"
   undefined       | "this exponent divides by zero"
   too_large       | "working out this exponent takes numbers of over a million bits"

@@ -3,9 +3,11 @@ import cli
 import io
 import system
 import ./comparison { compare }
+import ./counters { Ranges }
 import ./pair { Pair }
-import ./report { report }
+import ./report { report, sweep_report }
 import ./sources { Refusal, Source, Sources }
+import ./sweep { sweep }
 import ./tally { ErrorBits, Verdict }
 import ./witness
 
@@ -18,10 +20,11 @@ type Command =
 
 data CompareOptions {
   bits: ErrorBits = 128,  // make the chance of error at most 2^-N
+  ranges: List<Text>,     // compare for each whole value in a range such as n=1..360
 }
 
 Command is cli.Cli
-CompareOptions is cli.Cli { bits as "--bits N" }
+CompareOptions is cli.Cli { bits as "--bits N", ranges as "--for RANGE" }
 
 const refusal_code = 2
 
@@ -42,6 +45,9 @@ fn read_sources(first: cli.File, second: cli.File) -> Sources {
   }
 }
 
+// The text is freed once it's parsed.
+fn read_pair(first: cli.File, second: cli.File) -> Pair { read_sources(first, second).pair() }
+
 fn print(text: Str) {
   io.with_stdout(add => add(text)) catch e { fail Refusal { message: "output was lost: {e}" } }
 }
@@ -50,6 +56,27 @@ fn run_compare(pair: Pair, options: CompareOptions) -> u8 {
   comparison = compare(pair, options.bits)
   print(report(pair, comparison))
   exit_code(comparison.whole().verdict())
+}
+
+fn read_ranges(options: CompareOptions) -> Ranges {
+  var ranges = Ranges()
+  for text in options.ranges {
+    ranges.add(text) catch problem { fail Refusal { message: "--for {text}: {problem.message}" } }
+  }
+
+  ranges
+}
+
+fn run_sweep(sources: Sources, options: CompareOptions) -> u8 {
+  ranges = read_ranges(options)
+  names = sources.names(ranges.combination(0))
+  if ranges.items.first_where(range => not names.all.has(range.name)) is some(range) {
+    fail Refusal { message: "the counter {range.name} is in neither formula" }
+  }
+
+  summary = sweep(sources, ranges, options.bits)
+  print(sweep_report(sources, ranges, names, summary))
+  exit_code(summary.verdict(:whole))
 }
 
 fn run_replay(sources: Sources, file: cli.File) -> u8 {
@@ -74,7 +101,9 @@ fn run_replay(sources: Sources, file: cli.File) -> u8 {
 
 fn run(command: Command) -> u8 {
   match command {
-    :compare(first, second, options) => run_compare(read_sources(first, second).pair(), options)
+    :compare(first, second, options) if options.ranges.is_empty() =>
+      run_compare(read_pair(first, second), options)
+    :compare(first, second, options) => run_sweep(read_sources(first, second), options)
     :replay(first, second, file) => run_replay(read_sources(first, second), file)
   }
 }

@@ -163,3 +163,139 @@ test "each witness replays at its own combination, or with none" with scenarios 
       == refused("a:1:6: an exponent has to be a whole number (at n = 3)")
   })
 }
+
+test "a loan's payment is compared for every term" with scenarios {
+  equal = """
+    Probably equal for n = 1..360, but not proven: the chance of error is at most 2^-128.
+    Combinations: 360 probably equal, 0 different, 0 undecided
+
+    """
+  undecided = """
+    Undecided, first at n = 0 (divides by zero).
+    Combinations: 360 probably equal, 0 different, 1 undecided
+
+    """
+  parts = "\nNamed parts:\n  g: only in the second formula\n"
+  with_formulas("P*r/(1-(1+r)^-n)\n", "g = (1+r)^n\npay = P*r*g/(g-1)\n", () => {
+    expect run_command("compare a b --for n=1..360") == CommandResult { stdout: equal + parts }
+    expect run_command("compare a b --for n=0..360")
+      == CommandResult { exit_code: 3, stdout: undecided + parts }
+    expect run_command("compare a b")
+      == refused("a:1:13: an exponent can't depend on a variable, unless --for gives it a range")
+  })
+}
+
+test "two counters are combined, and the chance shown is the one asked for" with scenarios {
+  expected = """
+    Probably equal for m = 1..12, t = 1..30, but not proven: the chance of error is at most 2^-200.
+    Combinations: 360 probably equal, 0 different, 0 undecided
+
+    Named parts:
+      base and step: probably equal (chance of error at most 2^-200)
+      growth and total: probably equal (chance of error at most 2^-200)
+      year: only in the second formula
+
+    """
+  first = "base = 1 + r/m\ngrowth = base^(m*t)\nvalue = P*growth\n"
+  with_formulas(first, "step = (m+r)/m\nyear = step^m\ntotal = year^t\nvalue = total*P\n", () => {
+    expect run_command("compare a b --for m=1..12 --for t=1..30 --bits 200")
+      == CommandResult { stdout: expected }
+  })
+}
+
+test "a counter may be negative, and stand in a part that an exponent uses" with scenarios {
+  expected = """
+    Probably equal for n = -3..3, but not proven: the chance of error is at most 2^-128.
+    Combinations: 7 probably equal, 0 different, 0 undecided
+
+    Named parts:
+      k: probably equal (chance of error at most 2^-128)
+      unused and share: undecided, first at n = -1 (divides by zero)
+
+    """
+  first = "k = n*(n+1)/2\nunused = x/(n+1)\nf = n^2 * (-x)^k\n"
+  with_formulas(first, "k = (n^2+n)/2\nshare = 2*x/(2*n+2)\nf = n*n * (-1)^k * x^k\n", () => {
+    expect run_command("compare a b --for n=-3..3") == CommandResult { stdout: expected }
+  })
+}
+
+test "a slip at one term is found, with a witness that replays" with scenarios {
+  expected = """
+    Different, first at n = 250.
+    Combinations: 359 probably equal, 1 different, 0 undecided
+
+    Witness modulo the prime
+    """
+  with_formulas("x^n + 0^((n-250)^2)\n", "x^n\n", () => {
+    output = run_command("compare a b --for n=1..360")
+    expect output.exit_code == 1 and output.stdout.starts_with(expected)
+    expect output.stdout.contains("\n  for n = 250\n  x = ")
+
+    scenarios.write_file("report", output.stdout)
+    expect run_command("replay a b report")
+      == CommandResult { stdout: "Witness 1 reproduces exactly.\n" }
+  })
+}
+
+test "each difference has a witness at its own first combination, and no other" with scenarios {
+  expected = """
+    Different, first at t = -2, m = 2.
+    Combinations: 2 probably equal, 2 different, 0 undecided
+    Variables only in the first formula: t
+
+    Named parts:
+      u: different, first at t = -1, m = 1
+      v: different, first at t = -2, m = 2
+
+    Witness modulo the prime
+      for t = -2
+      for m = 2
+      formula: 2 != 4
+      part v: 2 != 4
+
+    Witness modulo the prime
+      for t = -1
+      for m = 1
+      part u: 1 != 2
+
+    """
+  with_formulas("u = -t; v = m; v", "u = 2; v = m^2; v", () => {
+    output = run_command("compare a b --for t=-2..-1 --for m=1..2")
+    lines = output.stdout.lines()
+      .map(line => if line.starts_with("Witness") { line.cut_last(' ').0 } else { line })
+    expect output.exit_code == 1 and lines == expected.lines()
+  })
+}
+
+test "a sweep names what's too large, and the counters that one formula lacks" with scenarios {
+  expected = """
+    Undecided, first at n = 2, k = 5 (too large).
+    Combinations: 1 probably equal, 0 different, 2 undecided
+    Variables only in the first formula: y, n, z
+    Variables only in the second formula: k
+
+    Named parts:
+      u: undecided, first at n = 2, k = 5 (too large)
+
+    """
+  with_formulas("u = x + 0*y^10^(20*n); u + 0*z", "u = x; u*1^k", () => {
+    expect run_command("compare a b --for n=1..3 --for k=5..5")
+      == CommandResult { exit_code: 3, stdout: expected }
+  })
+}
+
+test "bad ranges, counters and exponents are refused, with no report" with scenarios {
+  with_formulas("x^(n/2)\n", "u = x; f = u + 1\n", () => {
+    for (options, message) in [
+      ("n=2..4", "a:1:2: an exponent has to be a whole number (at n = 3)"),
+      ("n=2", "--for n=2: expected a range such as n=1..360, whose ends have up to 18 digits"),
+      ("n=4..2", "--for n=4..2: this range is backward"),
+      ("n=2..2 --for n=4..4", "--for n=4..4: this counter is given twice"),
+      ("n=1..2 --for x=0..50000", "--for x=0..50000: that makes more than 100,000 combinations"),
+      ("n=2..2 --for u=1..2", "b:1:1: u is a named part, so it can't be a counter"),
+      ("n=2..2 --for f=1..2", "the counter f is in neither formula"),
+    ] {
+      expect run_command("compare a b --for {options}") == refused(message)
+    }
+  })
+}

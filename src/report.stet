@@ -1,16 +1,36 @@
 // Words a comparison for the user.
 import ./bounds { Amount, huge }
 import ./comparison { Check, Comparison }
+import ./counters { Ranges }
 import ./formula { Formula }
-import ./pair { Pair }
+import ./pair { Pair, Subject }
+import ./sources { Names, Sources }
+import ./sweep { Sweep }
 import ./tally { Verdict, max_discards_in_a_row }
 
 pub fn report(pair: Pair, comparison: Comparison) -> Text {
   var text = summary(comparison.whole())
-  text.add(lone_variables("first", pair, pair.second))
-  text.add(lone_variables("second", pair, pair.first))
-  text.add(parts(pair, comparison.parts()))
+  text.add(lone_variables("first", pair.variables, pair.second.variables))
+  text.add(lone_variables("second", pair.variables, pair.first.variables))
+
+  checks = comparison.parts()
+  subjects = checks.map(check => check.subject)
+  text.add(parts(pair, subjects, index => part_verdict(checks[index].verdict())))
   for witness in comparison.witnesses { text.add("\n{witness.describe(pair)}") }
+  text
+}
+
+pub fn sweep_report(sources: Sources, ranges: Ranges, names: Names, sweep: Sweep) -> Text {
+  pair = sources.pair(ranges.combination(0))  // Any would do, since it only names the parts.
+  var text = sweep_summary(ranges, sweep)
+  text.add(lone_variables("first", names.all, names.second))
+  text.add(lone_variables("second", names.all, names.first))
+  text.add(parts(pair, sweep.parts, index => {
+    subject = sweep.parts[index]
+    part_verdict(sweep.verdict(subject), first_at(sweep, subject))
+  }))
+
+  for witness in sweep.witnesses { text.add("\n{witness.describe(pair)}") }
   text
 }
 
@@ -36,28 +56,54 @@ fn headline(verdict: Verdict) -> Text {
   }
 }
 
+fn sweep_summary(ranges: Ranges, sweep: Sweep) -> Text {
+  (equal, different, undecided) =
+    (sweep.counts.equal, sweep.counts.different, sweep.counts.undecided)
+  """
+    {sweep_headline(sweep.verdict(:whole), ranges, first_at(sweep, :whole))}
+    Combinations: {equal} probably equal, {different} different, {undecided} undecided
+
+    """
+}
+
+fn sweep_headline(verdict: Verdict, ranges: Ranges, place: Str) -> Text {
+  match verdict {
+    :different => "Different{place}."
+    :probably_equal(bits) => "Probably equal for {ranges.describe()}, but not proven: "
+      + "the chance of error is at most 2^-{bits}."
+    :undefined => "Undecided{place} (divides by zero)."
+    :too_large => "Undecided{place} (too large)."
+  }
+}
+
+fn first_at(sweep: Sweep, subject: Subject) -> Text {
+  finding = sweep.findings.get(subject) else return ""
+  ", first at {counters.describe(finding.combination)}"
+}
+
 fn amount(bound: Amount) -> Text {
   if bound == huge { "too large" } else { "{bound}" }
 }
 
 // Lists the variables that the other formula lacks, since they're often misspelled ones.
-fn lone_variables(side: Str, pair: Pair, other: Formula) -> Text {
-  if other.variables.size == pair.variables.size { return "" }
+fn lone_variables(side: Str, all: Set<Text>, other: [Text]) -> Text {
+  if other.size == all.size { return "" }
 
-  names = pair.variables.difference(Set.of(other.variables)).keys().join(", ")
+  names = all.difference(Set.of(other)).keys().join(", ")
   "Variables only in the {side} formula: {names}\n"
 }
 
-fn parts(pair: Pair, checks: [Check]) -> Text {
+// `verdict_at` words the verdict on the subject that has an index.
+fn parts(pair: Pair, subjects: [Subject], verdict_at: fn(Size) -> Text) -> Text {
   if pair.first.parts.is_empty() and pair.second.parts.is_empty() { return "" }
 
   var text = "\nNamed parts:\n"
   var checked_first = Set<Size>(), checked_second = Set<Size>()
-  for check in checks {
-    :parts(first, second) = check.subject else panic("only the first check is of the formulas")
+  for index, subject in subjects {
+    :parts(first, second) = subject else panic("only the first check is of the formulas")
     checked_first.add(first)
     checked_second.add(second)
-    text.add("  {pair.parts_label(first, second)}: {part_verdict(check.verdict())}\n")
+    text.add("  {pair.parts_label(first, second)}: {verdict_at(index)}\n")
   }
 
   text
@@ -65,12 +111,12 @@ fn parts(pair: Pair, checks: [Check]) -> Text {
     + lone_parts("second", pair.second, checked_second)
 }
 
-fn part_verdict(verdict: Verdict) -> Text {
+fn part_verdict(verdict: Verdict, place: Str = "") -> Text {
   match verdict {
-    :different => "different"
+    :different => "different{place}"
     :probably_equal(bits) => "probably equal (chance of error at most 2^-{bits})"
-    :undefined => "undecided (divides by zero)"
-    :too_large => "undecided (too large)"
+    :undefined => "undecided{place} (divides by zero)"
+    :too_large => "undecided{place} (too large)"
   }
 }
 

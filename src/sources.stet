@@ -5,13 +5,16 @@ import scan
 import ./counters { Counter }
 import ./formula { Formula }
 import ./pair { Pair }
-import ./parser { parse }
+import ./parser { parse, variables_and_counters }
 
 pub data Refusal { message: Text }
 
 pub data Source { name: Text, text: Text }
 
 pub data Sources { first: Source, second: Source }
+
+// The variables of each formula and of both together, including the counters.
+pub data Names { first: List<Text>, second: List<Text>, all: Set<Text> }
 
 pub fn Sources.pair(self, combination: [Counter] = []) -> Pair {
   (first, second) =
@@ -21,6 +24,16 @@ pub fn Sources.pair(self, combination: [Counter] = []) -> Pair {
       message: "{clash.name} is a named part in one formula, but a variable in the other",
     }
   }
+}
+
+// These are the same at every combination.
+pub fn Sources.names(self, combination: [Counter]) -> Names {
+  (first, second) = (@first.names(combination), @second.names(combination))
+  Names { first, second, all: Set.of(first + second) }
+}
+
+fn Source.names(self, combination: [Counter]) -> List<Text> {
+  variables_and_counters(@body(), combination) catch e { fail @refusal(e) }
 }
 
 fn Source.formula(self, combination: [Counter]) -> Formula {
