@@ -25,6 +25,9 @@ pub data Sweep {
 }
 
 pub fn sweep(sources: Sources, ranges: Ranges, wanted_bits: ErrorBits) -> Sweep {
+  // A refused exponent is reported now, and not after a minute of trials.
+  for position in 0..ranges.combination_count { _ = sources.pair(ranges.combination(position)) }
+
   var summary = Sweep { wanted_bits, parts: match_parts_throughout(sources, ranges) }
   for position in 0..ranges.combination_count {
     combination = ranges.combination(position)

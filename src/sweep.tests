@@ -24,10 +24,13 @@ test "a difference outranks an earlier undecided, and undecided keeps its first 
   expect finding("{vast} / (n - 1)", "{vast} / (n - 1)", "n=0..3") == (:undefined, "n = 1")
 }
 
-test "the first refused exponent in either formula is refused, even after a difference" {
+test "the first bad exponent in either formula is refused before any trial"
+    with Random = FakeRandom {} {
   expect finding("x^(1/(4 - n)*12)", "1 + x^(2/n)", "n=1..4") fails Refusal {
     message: "b:1:6: an exponent has to be a whole number (at n = 3)",
   }
+
+  expect Random.below never called
 }
 
 fn exact_verdict(first: Ratio?, second: Ratio?) -> Verdict {
