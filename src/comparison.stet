@@ -13,7 +13,7 @@ pub data Check { subject: Subject, tally: Tally }
 // The first check is of the whole formulas. All of the checks share each trial.
 pub data Comparison { checks: List<Check>, witnesses: List<Witness> = [] }
 
-spec fn Comparison.has_each_witness(self) -> Bool {
+pub spec fn Comparison.has_each_witness(self) -> Bool {
   every check in @checks {
     if check.tally.has_mismatch {
       any witness in @witnesses { is_about(witness.mismatches, check.subject) }
@@ -21,11 +21,11 @@ spec fn Comparison.has_each_witness(self) -> Bool {
   }
 }
 
-spec fn is_about(mismatches: [Mismatch], subject: Subject) -> Bool {
+pub spec fn is_about(mismatches: [Mismatch], subject: Subject) -> Bool {
   any mismatch in mismatches { mismatch.subject == subject }
 }
 
-spec fn Comparison.has_true_witnesses(self, pair: Pair) -> Bool {
+pub spec fn Comparison.has_true_witnesses(self, pair: Pair) -> Bool {
   every witness in @witnesses {
     if is_prime(witness.point.prime) { witness.is_true(pair) }
   }
@@ -41,7 +41,7 @@ spec fn times_shown(pair: Pair, subject: Subject, outcome: Outcome) -> Int {
   Pair.random_point.calls.count(call => may_show(pair, subject, call.result, outcome))
 }
 
-spec fn has_earned_counts(checks: [Check], pair: Pair) -> Bool {
+pub spec fn has_earned_counts(checks: [Check], pair: Pair) -> Bool {
   every check in checks {
     check.tally.agreed <= times_shown(pair, check.subject, :agreed)
       and check.tally.discarded <= times_shown(pair, check.subject, :discarded)
@@ -49,11 +49,15 @@ spec fn has_earned_counts(checks: [Check], pair: Pair) -> Bool {
 }
 
 // The first check is of the formulas, and each has the wanted target and its own subject's bounds.
-spec fn Comparison.is_planned(self, pair: Pair, wanted_bits: ErrorBits) -> Bool {
+pub spec fn Comparison.is_planned(self, pair: Pair, wanted_bits: ErrorBits) -> Bool {
   @checks.size > 0 and @checks[0].subject is :whole and every check in @checks {
     check.tally.wanted_bits == wanted_bits
       and check.tally.extent.bounds(pair.difference(check.subject))
   }
+}
+
+pub spec fn Comparison.has_subjects(self, parts: [Subject]) -> Bool {
+  @checks.size == parts.size + 1 and every i, subject in parts { @checks[i + 1].subject == subject }
 }
 
 pub fn compare(pair: Pair, wanted_bits: ErrorBits) -> Comparison {
@@ -82,7 +86,7 @@ pub fn compare(pair: Pair, wanted_bits: ErrorBits) -> Comparison {
 
 // Compares the formulas, and these pairs of their parts.
 pub fn compare_parts(pair: Pair, parts: [Subject], wanted_bits: ErrorBits) -> Comparison {
-  claim result.is_planned(pair, wanted_bits)
+  claim result.is_planned(pair, wanted_bits) and result.has_subjects(parts)
   claim every check in result.checks { check.tally.verdict() is not none }
   claim result.has_each_witness() and result.has_true_witnesses(pair)
   claim has_earned_counts(result.checks, pair)
@@ -90,7 +94,7 @@ pub fn compare_parts(pair: Pair, parts: [Subject], wanted_bits: ErrorBits) -> Co
   var comparison = plan(pair, parts, wanted_bits)
   while comparison.checks.any(check => check.tally.verdict() is none) {
     // Each trial keeps what's claimed of the result.
-    invariant comparison.is_planned(pair, wanted_bits)
+    invariant comparison.is_planned(pair, wanted_bits) and comparison.has_subjects(parts)
     invariant comparison.has_each_witness() and comparison.has_true_witnesses(pair)
     invariant has_earned_counts(comparison.checks, pair)
 
@@ -107,7 +111,7 @@ pub fn Comparison.whole(self) -> read Check { @checks[0] }
 pub fn Comparison.parts(self) -> [Check] { @checks[1..] }
 
 fn plan(pair: Pair, parts: [Subject], wanted_bits: ErrorBits) -> Comparison {
-  claim result.is_planned(pair, wanted_bits)
+  claim result.is_planned(pair, wanted_bits) and result.has_subjects(parts)
   claim result.witnesses.is_empty() and result.has_each_witness()
   claim every check in result.checks { check.tally.agreed == 0 and check.tally.discarded == 0 }
 

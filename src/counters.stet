@@ -1,6 +1,8 @@
 // Counters are the variables that take each whole value in a range, in place of random values.
 import unicode
 
+part proofs/counters
+
 const max_digits = 18
 const max_combinations = 100_000
 
@@ -43,6 +45,22 @@ fn read_range(text: Str) -> Range {
 }
 
 pub type Ranges { pub readonly items: List<Range> = [], pub readonly combination_count: Int = 1 }
+  claim @combination_count >= 1 and @combination_count == product_of_sizes(@items)
+
+// Whether the combination gives each counter a value in its range.
+pub spec fn Ranges.has(self, combination: [Counter]) -> Bool {
+  combination.size == @items.size and every i, range in @items {
+    combination[i].name == range.name and range.low <= combination[i].value <= range.high
+  }
+}
+
+// No combination is left out, since each has a position, and `combination` returns it from there.
+pub spec fn Ranges.position_of(self, combination: [Counter]) -> Int {
+  claim if @has(combination) { 0 <= result < @combination_count }
+
+  position_fits(self, combination, @items.size)
+  leading_position(@items, combination, @items.size)
+}
 
 pub fn Ranges.new() -> Ranges { Ranges {} }
 
@@ -57,10 +75,24 @@ pub fn Ranges.add(edit self, text: Str) {
 
 // The combinations are numbered from 0, in ascending order. A position is like a number with one
 // digit for each counter, in which a digit's base is the size of its range.
-pub fn Ranges.combination(self, position: Int) -> Combination {
+pub fn Ranges.combination(self, position: Size) -> Combination {
+  claim @has(result)
+  claim every wanted: Combination {
+    if @has(wanted) and @position_of(wanted) == position { result == wanted }
+  }
+
   var combination = @items.map(range => Counter { name: range.name, value: range.low })
   var rest = position
   for index, range in reverse @items {
+    invariant rest >= 0 and @has(combination)
+    invariant every i in 0..index { combination[i].value == @items[i].low }
+    invariant every wanted: Combination {
+      if @has(wanted) and @position_of(wanted) == position {
+        rest == leading_position(@items, wanted, index)
+          and every i in index..@items.size { combination[i] == wanted[i] }
+      }
+    }
+
     combination[index].value += rest % range.size()
     rest /= range.size()
   }
