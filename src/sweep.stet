@@ -2,8 +2,9 @@
 //
 // Formulas that differ do so at some one combination, and are only called probably equal if they
 // pass there. So the chance of error is at most that combination's, however many others there are.
-import ./comparison { Check, Comparison, compare_parts }
+import ./comparison { Check, Comparison, compare_parts, has_earned_counts, is_about }
 import ./counters { Combination, Counter, Ranges }
+import ./divisibility { is_prime }
 import ./matching { match_parts_throughout }
 import ./pair { Subject }
 import ./sources { Sources }
@@ -24,12 +25,99 @@ pub data Sweep {
   witnesses: List<Witness> = [],
 }
 
+spec fn Sweep.calls_equal(self, subject: Subject) -> Bool {
+  (subject is :whole or @parts.has(subject)) and @verdict(subject) is :probably_equal(_)
+}
+
+spec fn passes(checks: [Check], subject: Subject, wanted_bits: ErrorBits) -> Bool {
+  any check in checks {
+    check.subject == subject
+      and check.tally.verdict() is some(:probably_equal(bits))
+      and bits >= wanted_bits
+  }
+}
+
+spec fn has_passed(subject: Subject, combination: Combination, wanted_bits: ErrorBits) -> Bool {
+  any compare_at(combination: compared) returned comparison {
+    compared == combination and passes(comparison.checks, subject, wanted_bits)
+  }
+}
+
+spec fn Sweep.has_real_findings(self, ranges: Ranges) -> Bool {
+  every subject, finding in @findings {
+    ranges.has(finding.combination) and any compare_at(combination: compared) returned comparison {
+      compared == finding.combination and gives(comparison.checks, subject, finding.verdict)
+    }
+  }
+}
+
+spec fn gives(checks: [Check], subject: Subject, verdict: Verdict) -> Bool {
+  any check in checks {
+    check.subject == subject and check.tally.verdict() == verdict
+  }
+}
+
+spec fn Sweep.has_each_witness(self) -> Bool {
+  every subject, finding in @findings {
+    if finding.verdict is :different {
+      any witness in @witnesses {
+        witness.combination == finding.combination and is_about(witness.mismatches, subject)
+      }
+    }
+  }
+}
+
+spec fn is_true_at_its_combination(witness: Witness) -> Bool {
+  any Sources.pair(_, parsed_at) returned pair {
+    parsed_at == witness.combination
+      and (not is_prime(witness.point.prime) or witness.is_true(pair))
+  }
+}
+
 pub fn sweep(sources: Sources, ranges: Ranges, wanted_bits: ErrorBits) -> Sweep {
+  // What's called probably equal has passed at every combination, with the chance that was wanted.
+  claim if succeeds {
+    result.wanted_bits == wanted_bits and every subject: Subject {
+      every combination: Combination {
+        if result.calls_equal(subject) and ranges.has(combination) {
+          has_passed(subject, combination, wanted_bits)
+        }
+      }
+    }
+  }
+
+  // Any other verdict is the one that was reached at the combination that it names.
+  claim if succeeds { result.has_real_findings(ranges) }
+
+  // Each difference has a witness at the combination that it names. Every witness is true of the
+  // formulas as they're parsed at its own combination, and so it reproduces.
+  claim if succeeds {
+    result.has_each_witness() and every witness in result.witnesses {
+      ranges.has(witness.combination) and is_true_at_its_combination(witness)
+    }
+  }
+
   // A refused exponent is reported now, and not after a minute of trials.
   for position in 0..ranges.combination_count { _ = sources.pair(ranges.combination(position)) }
 
   var summary = Sweep { wanted_bits, parts: match_parts_throughout(sources, ranges) }
   for position in 0..ranges.combination_count {
+    invariant summary.wanted_bits == wanted_bits and summary.has_each_witness()
+    invariant summary.has_real_findings(ranges)
+    invariant every subject: Subject {
+      every earlier: Combination {
+        if summary.calls_equal(subject)
+            and ranges.has(earlier)
+            and ranges.position_of(earlier) < position {
+          has_passed(subject, earlier, wanted_bits)
+        }
+      }
+    }
+
+    invariant every witness in summary.witnesses {
+      ranges.has(witness.combination) and is_true_at_its_combination(witness)
+    }
+
     combination = ranges.combination(position)
     summary.record(combination, compare_at(sources, combination, summary.parts, wanted_bits))
   }
@@ -47,25 +135,93 @@ fn compare_at(
   parts: [Subject],
   wanted_bits: ErrorBits,
 ) -> Comparison {
+  claim if succeeds {
+    result.has_subjects(parts)
+      and result.has_each_witness()
+      and last Sources.pair(_, parsed_at) returned pair
+      and parsed_at == combination
+      and result.is_planned(pair, wanted_bits)
+      and result.has_true_witnesses(pair)
+      and has_earned_counts(result.checks, pair)
+  }
+
   compare_parts(sources.pair(combination), parts, wanted_bits)
 }
 
+spec fn is_part_of(witness: Witness, found: Witness) -> Bool {
+  identical(witness.point, found.point)
+    and every mismatch in witness.mismatches { found.mismatches.has(mismatch) }
+}
+
 fn Sweep.record(edit self, combination: Combination, comparison: Comparison) {
+  claim @wanted_bits == old @wanted_bits and @parts == old @parts
+  claim @follows(old self, combination, comparison.checks) and @covers(comparison.checks)
+  claim if (old self).has_each_witness() and comparison.has_each_witness() { @has_each_witness() }
+  claim every witness in @witnesses {
+    any earlier in old @witnesses { identical(earlier, witness) }
+      or (witness.combination == combination
+        and any found in comparison.witnesses { is_part_of(witness, found) })
+  }
+
   // The witnesses go first, while the findings still say what has differed before.
-  for witness in comparison.witnesses {
-    mismatches = witness.mismatches.filter(mismatch => @verdict(mismatch.subject) is not :different)
-    if not mismatches.is_empty() {
-      @witnesses.push(Witness { combination, point: witness.point, mismatches })
+  @witnesses.append(@new_witnesses(combination, comparison.witnesses))
+  @record_findings(combination, comparison.checks)
+  @counts.add(comparison.whole().verdict())
+}
+
+// Keeps just the mismatches of subjects that haven't differed before.
+fn Sweep.new_witnesses(self, combination: Combination, witnesses: [Witness]) -> List<Witness> {
+  claim every witness in result {
+    witness.combination == combination and any found in witnesses { is_part_of(witness, found) }
+  }
+
+  claim every found in witnesses {
+    every mismatch in found.mismatches {
+      @verdict(mismatch.subject) is :different
+        or any witness in result { is_about(witness.mismatches, mismatch.subject) }
     }
   }
 
-  for check in comparison.checks {
+  var kept = List<Witness>()
+  for witness in witnesses {
+    mismatches = witness.mismatches.filter(mismatch => @verdict(mismatch.subject) is not :different)
+    if not mismatches.is_empty() {
+      kept.push(Witness { combination, point: witness.point, mismatches })
+    }
+  }
+
+  kept
+}
+
+// A finding is only ever replaced by a more serious one, which is one of the checks' verdicts.
+spec fn Sweep.follows(self, earlier: Sweep, combination: Combination, checks: [Check]) -> Bool {
+  every subject: Subject {
+    @findings.get(subject) == earlier.findings.get(subject)
+      or (@findings.get(subject) is some(finding)
+        and finding.combination == combination
+        and seriousness(finding.verdict) > seriousness(earlier.verdict(subject))
+        and gives(checks, subject, finding.verdict))
+  }
+}
+
+// No check's verdict is more serious than its subject's finding.
+spec fn Sweep.covers(self, checks: [Check]) -> Bool {
+  every check in checks {
+    check.tally.verdict() is some(verdict)
+      and seriousness(verdict) <= seriousness(@verdict(check.subject))
+  }
+}
+
+fn Sweep.record_findings(edit self, combination: Combination, checks: [Check]) {
+  claim @follows(old self, combination, checks) and @covers(checks)
+
+  for at, check in checks {
+    invariant @follows(old self, combination, checks) and @covers(checks[..at])
+
     if seriousness(check.verdict()) > seriousness(@verdict(check.subject)) {
       @findings[check.subject] = Finding { verdict: check.verdict(), combination }
     }
   }
-
-  @counts.add(comparison.whole().verdict())
 }
 
 table seriousness(verdict: Verdict) -> Int {
