@@ -67,6 +67,34 @@ It's undecided if eight trials in a row divide by zero, or if no difference is f
 reach about 2^122, beyond which these primes say nothing about the chance of error. The bounds don't
 see factors cancel, so a recurrence such as `z2 = (r*z1 + 1)/z1` gets there in about 120 steps.
 
+## Comparing for every term
+
+`--for n=1..360` makes the variable `n` a counter, which takes each whole value in that range, ends
+included. The formulas are compared at each value, as if it were written in place, in parentheses.
+So a counter may stand in an exponent.
+
+    $ cat demo/payment.txt
+    P*r/(1-(1+r)^-n)
+
+    $ tmp/formeq compare demo/payment.txt demo/payment_rewritten.txt --for n=1..360
+    Probably equal for n = 1..360, but not proven: the chance of error is at most 2^-128.
+    Combinations: 360 probably equal, 0 different, 0 undecided
+
+    Named parts:
+      g: only in the second formula
+
+    $ tmp/formeq compare demo/payment.txt demo/payment_rewritten.txt --for n=0..360
+    Undecided, first at n = 0 (divides by zero).
+    Combinations: 360 probably equal, 0 different, 1 undecided
+    ...
+
+Repeat the option for more counters, up to 100,000 combinations of their values. The first option's
+counter changes slowest. A range's ends have up to 18 digits, and may be negative.
+
+The formulas are different if they differ at any combination, and otherwise undecided if any is. The
+same goes for each pair of named parts. Each difference has one witness, at its first combination.
+That lists the counters, as in `for n = -2`, so `replay` needs no option.
+
 ## Notation
 
 - A file holds one expression, or a series of `name = expression`. The last is the formula, and the
@@ -77,7 +105,8 @@ see factors cancel, so a recurrence such as `z2 = (r*z1 + 1)/z1` gets there in a
   `-(x^2)`, and `x^2^3` is `x^8`.
 - Numbers may have any length, and decimals such as `0.1` and `6.02e23` are exact.
 - An exponent is a constant with a whole value, as in `x^-3` or `x^(10^30 + 1)`. It may use named
-  parts, but not variables.
+  parts and counters, but not other variables. One that's refused at any combination stops the whole
+  comparison.
 - A name is made of letters in any alphabet, with their marks and accents, the digits 0 to 9 and
   `_`. Any name that isn't defined is a variable, even `pi`, `e` or `i`. There are no functions.
 
@@ -118,14 +147,26 @@ Proved for any modulus:
 - A modulus is only drawn if it passes enough rounds of the prime test, each with a newly drawn
   base, for what that bound allows for a composite one.
 
-Argued by hand, in the comments of src/tally.stet and src/primes.stet: the step from those facts to
-a probability. It rests on the Schwartz-Zippel lemma, the number of 127-bit primes, the 1-in-4 bound
-on a Miller-Rabin round, and the system's random numbers being uniform and independent.
+With `--for`, all of that holds of the comparison at each combination. Also proved, from the ranges
+as they were read:
+- The formulas, or a pair of parts, are "probably equal" only if they were at every combination in
+  the ranges, each with enough agreements for the chance of error that you asked for.
+- Any other verdict is the one that was reached at the combination that it names.
+- Each difference has a witness at that combination. Wherever the modulus is prime, every witness is
+  true of the formulas as they're parsed at its own combination.
+
+Argued by hand, in the comments of src/tally.stet, src/primes.stet and src/sweep.stet: the step from
+those facts to a probability. It rests on the Schwartz-Zippel lemma, the number of 127-bit primes,
+the 1-in-4 bound on a Miller-Rabin round, and the system's random numbers being uniform and
+independent.
 
 Only tested:
 - Parsing and the arithmetic of exponents, against exact fractions, the tests' own and Python's.
 - That a round of the prime test is Miller-Rabin's, and how random bits become a number or a prime.
 - Which parts are paired.
+- With `--for`: reading the ranges, putting the counters' values in place, the refusals and the
+  counts. Also that a difference outranks "undecided", that the combination named is the first, and
+  that no other has a witness.
 - That the bounds are small enough to be useful, and that parts which the formula doesn't use leave
   its bounds alone.
 - The exit codes, the report's numbers and wording, such as "not proven", and reading it back.
@@ -137,3 +178,8 @@ probable. The proof that inverses are exact rests on that check, whose failure s
 
 A page takes a few milliseconds. A sum of a million fractions (32 MB) takes about a second, and two
 formulas with a million named parts each take about three. test/large.py has these cases.
+
+With `--for`, each combination draws its own primes, which takes about half a millisecond, and each
+one parses the formulas again. So 360 terms of a short formula take a fifth of a second, and 100,000
+take about a minute, or half as long again if parts have to be paired by value.
+slow/most_combinations.sh has that case.

@@ -1,0 +1,1 @@
+P*r/(1-(1+r)^-n)
