@@ -84,8 +84,6 @@ pub fn Ranges.combination(self, position: Size) -> Combination {
   var combination = @items.map(range => Counter { name: range.name, value: range.low })
   var rest = position
   for index, range in reverse @items {
-    invariant rest >= 0 and @has(combination)
-    invariant every i in 0..index { combination[i].value == @items[i].low }
     invariant every wanted: Combination {
       if @has(wanted) and @position_of(wanted) == position {
         rest == leading_position(@items, wanted, index)

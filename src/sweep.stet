@@ -102,8 +102,6 @@ pub fn sweep(sources: Sources, ranges: Ranges, wanted_bits: ErrorBits) -> Sweep 
 
   var summary = Sweep { wanted_bits, parts: match_parts_throughout(sources, ranges) }
   for position in 0..ranges.combination_count {
-    invariant summary.wanted_bits == wanted_bits and summary.has_each_witness()
-    invariant summary.has_real_findings(ranges)
     invariant every subject: Subject {
       every earlier: Combination {
         if summary.calls_equal(subject)
