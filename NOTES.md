@@ -12,6 +12,8 @@ None.
 6. "Probably equal" is said only if every combination in my ranges passed enough trials for the
    chance that I asked for. None is skipped, sampled or assumed.
 7. A witness found with counters replays exactly from the report and the two formulas alone.
+8. The same files and options give the same easy witnesses on every run.
+9. `replay` accepts an easy witness like any other.
 
 ## Other rules
 - The notation is the one in README.md.
@@ -38,6 +40,19 @@ None.
   about a million bits is refused, since a tower of powers would use up all memory.
 - `replay` refuses a report that has no witness, or whose witness lacks one of the variables.
   It reads the counters from each witness, and ignores one that neither formula has.
+
+## Rules for easy points
+- There are ten, all modulo the prime 2^127 - 1. The first gives the variables 2, 3, 4 and so on, in
+  the order in which a witness lists them. The next starts at 3, and the tenth at 11. Counters take
+  no place in this numbering.
+- If any of them shows a difference, the first that does is that difference's one witness.
+  Differences with the same point share a witness.
+- They're tried before the random trials, so a difference that one shows is reported as "0 agreed,
+  1 differed, 0 discarded". One that agrees or divides by zero counts for nothing.
+- A difference that none of them shows has a random witness. Easy witnesses are printed in the order
+  of their points, and random ones after them.
+- With `--for`, they're tried at each combination. Witnesses are ordered by combination, and then as
+  above.
 
 ## Rules for `--for`
 - The formulas are compared at every combination of the counters' values, as if each were written in
