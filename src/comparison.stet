@@ -4,7 +4,7 @@ import ./bounds
 import ./divisibility { is_prime }
 import ./evaluation { Point }
 import ./matching { match_parts }
-import ./pair { Mismatch, Pair, Subject, mismatch_is_exact, outcome_is_exact }
+import ./pair { Mismatch, Pair, Subject, easy_point_count, mismatch_is_exact, outcome_is_exact }
 import ./tally { ErrorBits, Outcome, Tally, Verdict }
 import ./witness { Witness }
 
@@ -92,7 +92,12 @@ pub fn compare_parts(pair: Pair, parts: [Subject], wanted_bits: ErrorBits) -> Co
   claim has_earned_counts(result.checks, pair)
 
   var comparison = plan(pair, parts, wanted_bits)
-  while comparison.checks.any(check => check.tally.verdict() is none) {
+  for index in 0..easy_point_count {
+    if comparison.is_settled() { break }
+    comparison.try_easy_point(pair, pair.easy_point(index))
+  }
+
+  while not comparison.is_settled() {
     // Each trial keeps what's claimed of the result.
     invariant comparison.is_planned(pair, wanted_bits) and comparison.has_subjects(parts)
     invariant comparison.has_each_witness() and comparison.has_true_witnesses(pair)
@@ -109,6 +114,8 @@ pub fn Check.verdict(self) -> Verdict { @tally.verdict() else panic("compare set
 pub fn Comparison.whole(self) -> read Check { @checks[0] }
 
 pub fn Comparison.parts(self) -> [Check] { @checks[1..] }
+
+fn Comparison.is_settled(self) -> Bool { @checks.all(check => check.tally.verdict() is not none) }
 
 fn plan(pair: Pair, parts: [Subject], wanted_bits: ErrorBits) -> Comparison {
   claim result.is_planned(pair, wanted_bits) and result.has_subjects(parts)
@@ -128,6 +135,21 @@ fn plan(pair: Pair, parts: [Subject], wanted_bits: ErrorBits) -> Comparison {
   })
 
   Comparison { checks }
+}
+
+// Only a mismatch counts here. A formula can be written to agree or to divide by zero at a point
+// that's known in advance, so neither says anything about the chance of error.
+fn Comparison.try_easy_point(edit self, pair: Pair, take point: Point) {
+  trial = pair.trial(point)
+  var mismatches = List<Mismatch>()
+  for edit check in @checks {
+    if check.tally.verdict() is not none { continue }
+    mismatch = trial.mismatch(check.subject) else continue
+    check.tally.record(:mismatched)
+    mismatches.push(mismatch)
+  }
+
+  if not mismatches.is_empty() { @witnesses.push(Witness { point, mismatches }) }
 }
 
 // One trial keeps a check's target, and adds at most one agreement or discard.

@@ -1,8 +1,9 @@
 import big { Integer }
 import clock { FakeRandom }
 import random { Rng }
+import ./field { Natural }
 import ./model { Tree }
-import ./pair { NameClash }
+import ./pair { NameClash, easy_prime }
 import ./parser { parse }
 
 fn pair_of(first: Str, second: Str) -> Pair { Pair(parse(first), parse(second)) }
@@ -108,7 +109,10 @@ test "equal formulas are never different, and are probably equal if both are def
 test "every witness reproduces, also in exact fractions" (seed: u64) {
   var rng = random.new(seed)
   (first, second) = (model.random_tree(edit rng, 3), model.random_tree(edit rng, 3))
-  pair = pair_of(first.source(), second.source())
+
+  // Adding this to both sides rules out the easy points, so that the witness is a random one.
+  pole = each("", " + 0/{easy_prime}")
+  pair = pair_of(first.source() + pole, second.source() + pole)
   comparison = compare(pair, 128)
   expect comparison.witnesses.size == Int(comparison.whole().verdict() is :different)
   for witness in comparison.witnesses {
@@ -185,4 +189,81 @@ test "a loan's table is equal to its closed form, even with a column that it doe
 
   closed_form = "loan * (1 + rate/12)^360 - payment * ((1 + rate/12)^360 - 1) / (rate/12)"
   expect verdicts(rows + "owed = balance360", closed_form) == "equal"
+}
+
+// Gives x's value at each easy witness, or none at a random one, and what the witness is about.
+fn witnessed(first: Str, second: Str) -> List<(i128?, List<Subject>)> {
+  compare(pair_of(first, second), 128).witnesses.map(witness => {
+    x: i128? = if witness.point.prime == easy_prime { witness.point.variables["x"] } else { none }
+    (x, witness.mismatches.map(mismatch => mismatch.subject))
+  })
+}
+
+// This is 0 wherever x is from 2 to `last`.
+fn with_roots(last: Int) -> Text {
+  "x" + List.filled_by(last - 1, i => "*(x - {i + 2})").join("")
+}
+
+test "easy points that agree or divide by zero are passed over, and aren't counted" {
+  last = each(1..=12)
+  first = each("{with_roots(last)}", "1/({with_roots(last)})")
+  expect witnessed(first, "0") == [(if last < 11 { last + 1 } else { none }, [:whole])]
+
+  tally = compare(pair_of(first, "0"), 128).whole().tally
+  expect tally.has_mismatch and tally.agreed == 0 and tally.discarded == 0
+}
+
+test "formulas that divide by zero at every easy point can still be probably equal" {
+  expect verdicts("x + 0/({with_roots(11)})", "x") == "equal"
+}
+
+test "easy witnesses come in the order of their points, and then the random one" {
+  first = "u = x*{easy_prime}; v = {with_roots(10)}; w = x; z = x - 2; x - 2"
+  expect witnessed(first, "u = 0; v = 0; w = 0; z = 0; 0") == [
+    (2, [:parts(2, 2)]),
+    (3, [:whole, :parts(3, 3)]),
+    (11, [:parts(1, 1)]),
+    (none, [:parts(0, 0)]),
+  ]
+}
+
+test "each difference's one witness is its first easy point in exact fractions" (seed: u64) {
+  var rng = random.new(seed)
+  first = model.random_chain(edit rng, 4)
+  second = Map.of_pairs(first.map((name, tree) => {
+    root = Tree.difference(:variable("x"), :number(Integer.from_int(2 + rng.below(3))))
+    (
+      name,
+      match rng.below(3) {
+        0 => Tree.sum(tree, root)
+        1 => :quotient(tree, root)
+        else => tree
+      },
+    )
+  }))
+
+  // The first formula's own part, which is never paired, has y come before x.
+  pair = pair_of("y_first = y + x; " + model.chain_source(first), model.chain_source(second))
+  subjects: List<Subject> = [:parts(1, 0), :parts(2, 1), :parts(3, 2), :whole]
+  var expected = Map<Subject, List<Natural>>()
+  for y in 2..=11 {
+    at: Map<Text, Integer> =
+      Map.of_pairs([("y", Integer.from_int(y)), ("x", Integer.from_int(y + 1))])
+    (left, right) = (model.exact_parts(first, at), model.exact_parts(second, at))
+    for index, subject in subjects {
+      (some(a), some(b)) = (left[index], right[index]) else continue
+      if a.top.mul(b.bottom) != b.top.mul(a.bottom) and not expected.has(subject) {
+        expected[subject] = [y, y + 1]
+      }
+    }
+  }
+
+  // The random numbers are generated too, and make no difference to this.
+  witnesses = compare_parts(pair, subjects[..3], 1).witnesses
+  for subject, values in expected {
+    points = witnesses
+      .filter(witness => witness.mismatches.any(mismatch => mismatch.subject == subject))
+      .map(witness => (witness.point.prime, witness.point.variables.values()))
+    expect points == [(i128.max_value(), values)]
+  }
 }

@@ -299,3 +299,126 @@ test "bad ranges, counters and exponents are refused, with no report" with scena
     }
   })
 }
+
+const easy_heading = "Witness modulo the prime 170141183460469231731687303715884105727"
+
+test "a witness can be checked by hand" with scenarios {
+  expected = """
+    Different.
+    Trials: 0 agreed, 1 differed, 0 discarded for dividing by zero
+    Bounds on the difference: degree 2, coefficient bits 3
+
+    {easy_heading}
+      x = 2
+      y = 3
+      formula: 25 != 13
+
+    """
+  with_formulas("(x+y)^2\n", "x^2+y^2\n", () => {
+    expect run_command("compare a b") == CommandResult { exit_code: 1, stdout: expected }
+  })
+}
+
+test "an easy point numbers the variables in order of first use" with scenarios {
+  expected = """
+    Different.
+    Trials: 0 agreed, 1 differed, 0 discarded for dividing by zero
+    Bounds on the difference: degree 2, coefficient bits 3
+    Variables only in the first formula: q, x
+    Variables only in the second formula: b, a
+
+    Named parts:
+      u: different
+      w: only in the first formula
+
+    {easy_heading}
+      z = 2
+      y = 3
+      q = 4
+      x = 5
+      b = 6
+      a = 7
+      formula: 11 != 22
+      part u: 6 != 12
+
+    """
+  with_formulas("u = z*y\nw = q+1\nf = u+x\n", "u = b*z\nf = a+u+y\n", () => {
+    expect run_command("compare a b") == CommandResult { exit_code: 1, stdout: expected }
+  })
+}
+
+test "each difference has the first easy point that shows it, and replays" with scenarios {
+  expected = """
+    Different.
+    Trials: 0 agreed, 1 differed, 0 discarded for dividing by zero
+    Bounds on the difference: degree 2, coefficient bits 3
+
+    Named parts:
+      g: different
+
+    {easy_heading}
+      x = 2
+      y = 3
+      formula: 7 != 1
+
+    {easy_heading}
+      x = 3
+      y = 4
+      part g: 9 != 6
+
+    """
+  with_formulas("g = x^2\nf = g+y\n", "g = 2*x\nf = g-y\n", () => {
+    expect run_command("compare a b") == CommandResult { exit_code: 1, stdout: expected }
+
+    scenarios.write_file("report", expected)
+    expect run_command("replay a b report")
+      == CommandResult { stdout: "Witness 1 reproduces exactly.\nWitness 2 reproduces exactly.\n" }
+  })
+}
+
+test "a negative result at an easy point is a remainder" with scenarios {
+  expected = """
+    Probably equal, but not proven: the chance of error is at most 2^-162.
+    Trials: 2 agreed, 0 differed, 0 discarded for dividing by zero
+    Bounds on the difference: degree 2000000000002, coefficient bits 1000000000003
+
+    Named parts:
+      d: different
+
+    {easy_heading}
+      x = 2
+      y = 3
+      part d: 170141183460469231731687303715884105726 != 1
+
+    """
+  with_formulas("d = x-y\nf = (1+1/x)^(10^12)/d\n", "d = y-x\nf = (1+1/x)^(10^12)/(-d)\n", () => {
+    expect run_command("compare a b") == CommandResult { stdout: expected }
+  })
+}
+
+test "so is a fraction, and an easy point needs no variables" with scenarios {
+  expected = """
+    Different.
+    Trials: 0 agreed, 1 differed, 0 discarded for dividing by zero
+    Bounds on the difference: degree 0, coefficient bits 17
+
+    {easy_heading}
+      formula: 113427455640312821154458202477256070485 != 35729648526698538663654333780335662203
+
+    """
+  with_formulas("1/3\n", "0.33\n", () => {
+    expect run_command("compare a b") == CommandResult { exit_code: 1, stdout: expected }
+  })
+}
+
+test "easy points that agree add nothing to the count or the bound" with scenarios {
+  expected = """
+    Probably equal, but not proven: the chance of error is at most 2^-238.
+    Trials: 2 agreed, 0 differed, 0 discarded for dividing by zero
+    Bounds on the difference: degree 2, coefficient bits 4
+
+    """
+  with_formulas("(x+y)^2\n", "x^2+2*x*y+y^2\n", () => {
+    expect run_command("compare a b") == CommandResult { stdout: expected }
+  })
+}

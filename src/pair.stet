@@ -17,6 +17,9 @@ import ./tally { Outcome }
 
 part proofs/pair
 
+pub const easy_prime: Modulus = i128.max_value()  // 2^127 - 1
+pub const easy_point_count = 10
+
 pub type Pair {
   pub readonly first: Formula,
   pub readonly second: Formula,
@@ -114,6 +117,14 @@ fn check_names(formula: Formula, variables: Set<Text>) {
 pub fn Pair.parts_label(self, first: Size, second: Size) -> Text {
   (first_name, second_name) = (@first.parts[first], @second.parts[second])
   if first_name == second_name { first_name } else { "{first_name} and {second_name}" }
+}
+
+// The easy point with index 0 gives the variables the values 2, 3, 4 and so on. Each later one
+// starts one higher.
+pub fn Pair.easy_point(self, index: Size) -> Point {
+  var values = Map<Text, Natural>()
+  for name in @variables { values[name] = 2 + index + values.size }
+  Point { prime: easy_prime, variables: values }
 }
 
 pub fn Pair.random_point(self) -> Point {
