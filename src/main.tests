@@ -422,3 +422,36 @@ test "easy points that agree add nothing to the count or the bound" with scenari
     expect run_command("compare a b") == CommandResult { stdout: expected }
   })
 }
+
+test "easy witnesses are ordered by combination, and don't number the counters" with scenarios {
+  expected = """
+    Different, first at n = 2.
+    Combinations: 1 probably equal, 4 different, 0 undecided
+
+    Named parts:
+      g: different, first at n = 2
+      h: different, first at n = 1
+
+    {easy_heading}
+      for n = 1
+      x = 2
+      y = 3
+      part h: 3 != 6
+
+    {easy_heading}
+      for n = 2
+      x = 3
+      y = 4
+      formula: 17 != 14
+      part g: 9 != 6
+
+    """
+  with_formulas("g = x^n\nh = n*y\nf = g+h\n", "g = n*x\nh = (n+1)*y\nf = g+h-y\n", () => {
+    expect run_command("compare a b --for n=1..5")
+      == CommandResult { exit_code: 1, stdout: expected }
+
+    scenarios.write_file("report", expected)
+    expect run_command("replay a b report")
+      == CommandResult { stdout: "Witness 1 reproduces exactly.\nWitness 2 reproduces exactly.\n" }
+  })
+}

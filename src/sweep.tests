@@ -92,3 +92,19 @@ test "verdicts, counts and witnesses match exact fractions at each combination" 
     }
   }
 }
+
+test "a witness stays at its first combination, even if only a later one has an easy point" {
+  hidden = "x * ({i128.max_value()} + n)"
+  texts = sources_of("u = {hidden}; v = x - 2; w = x; z = n*x; 0", "u = 0; v = 0; w = 0; z = 0; 0")
+  witnesses = sweep(texts, ranges_of("n=0..2"), 128).witnesses
+  expect witnesses.all(witness => witness.reproduces(texts.pair(witness.combination)))
+
+  places = witnesses.map(witness => {
+    x = if witness.point.prime == i128.max_value() { "{witness.point.variables["x"]}" } else { "?" }
+    "{counters.describe(witness.combination)}, x = {x}"
+  })
+
+  expect places == ["n = 0, x = 2", "n = 0, x = 3", "n = 0, x = ?", "n = 1, x = 2"]
+  expect witnesses.map(witness => witness.mismatches.map(mismatch => mismatch.subject))
+    == [[:parts(2, 2)], [:parts(1, 1)], [:parts(0, 0)], [:parts(3, 3)]]
+}
