@@ -1,6 +1,7 @@
 #!/usr/bin/env python3
 # Runs huge formulas of each shape through the built program, $PROGRAM. Each pair has to be probably
 # equal, and then different, with a witness that replays, once a tiny term is added to one side.
+# One such term gives an easy witness, and the other a random one.
 # An argument changes the size, which is the number of terms.
 import os
 import subprocess
@@ -10,6 +11,7 @@ from pathlib import Path
 
 size = int(sys.argv[1]) if len(sys.argv) > 1 else 200_000
 terms = range(1, size + 1)
+easy_prime = 2**127 - 1
 
 
 def recurrence(name, step):
@@ -46,6 +48,9 @@ for name, first, second in cases():
     run(0, "compare", "first", "second")
     print(f" in {time.monotonic() - start:.2f} s")
 
-    Path("second").write_text(second + " + 1e-999")
-    Path("report").write_bytes(run(1, "compare", "first", "second"))
-    run(0, "replay", "first", "second", "report")
+    for term, is_easy in [("1e-999", True), (f"{easy_prime}e-999", False)]:
+        Path("second").write_text(f"{second} + {term}")
+        report = run(1, "compare", "first", "second")
+        assert (f"prime {easy_prime}\n".encode() in report) == is_easy, report[:300]
+        Path("report").write_bytes(report)
+        run(0, "replay", "first", "second", "report")

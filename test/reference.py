@@ -9,6 +9,7 @@ from fractions import Fraction
 from pathlib import Path
 
 rng = random.Random(1)
+easy_prime = 2**127 - 1
 
 
 def operand(depth):
@@ -36,6 +37,16 @@ def exact_value(formula, point):
         return None
 
 
+def first_easy_point(formulas):
+    names = dict.fromkeys(re.findall("[xy]", " ".join(formulas)))
+    for start in range(2, 12):
+        point = {name: Fraction(value) for value, name in enumerate(names, start)}
+        first, second = [exact_value(formula, point) for formula in formulas]
+        if None not in (first, second) and (first - second).numerator % easy_prime != 0:
+            return list(point.items())
+    return None
+
+
 def check_witness(report, formulas):
     prime = int(re.search(r"prime (\d+)", report)[1])
     assert prime.bit_length() == 127 and pow(3, prime - 1, prime) == 1, report
@@ -45,11 +56,16 @@ def check_witness(report, formulas):
     reduced = [value.numerator * pow(value.denominator, -1, prime) % prime for value in exact]
     assert printed == reduced and exact[0] != exact[1], (formulas, report)
 
+    is_easy = prime == easy_prime
+    assert first_easy_point(formulas) == (list(point.items()) if is_easy else None), report
+    return is_easy
 
-codes_seen = set()
-for _ in range(400):
+
+codes_seen, kinds_seen = set(), set()
+for _ in range(600):
     first, other = expression(2), expression(1)
-    second = rng.choice([other, f"({other}) * ({first}) / ({other})"])
+    hidden = f"{first} + {easy_prime} * ({other})"  # No easy point shows this difference.
+    second = rng.choice([other, f"({other}) * ({first}) / ({other})", hidden])
     Path("first").write_text(first)
     Path("second").write_text(second)
     command = [os.environ["PROGRAM"], "compare", "first", "second"]
@@ -61,6 +77,6 @@ for _ in range(400):
     assert done.returncode == expected_code, (first, second, done)
     codes_seen.add(expected_code)
     if expected_code == 1:
-        check_witness(done.stdout, [first, second])
+        kinds_seen.add(check_witness(done.stdout, [first, second]))
 
-assert codes_seen == {0, 1, 3}
+assert codes_seen == {0, 1, 3} and kinds_seen == {False, True}
