@@ -122,6 +122,11 @@ pub fn Pair.parts_label(self, first: Size, second: Size) -> Text {
 // The easy point with index 0 gives the variables the values 2, 3, 4 and so on. Each later one
 // starts one higher.
 pub fn Pair.easy_point(self, index: Size) -> Point {
+  claim result.prime == (1 << 127) - 1 and result.variables.size == @variables.size
+  claim every i, name in @variables.keys() {
+    result.variables.get(name) is some(value) and value == 2 + index + i
+  }
+
   var values = Map<Text, Natural>()
   for name in @variables { values[name] = 2 + index + values.size }
   Point { prime: easy_prime, variables: values }
