@@ -2,7 +2,9 @@
 //
 // Formulas that differ do so at some one combination, and are only called probably equal if they
 // pass there. So the chance of error is at most that combination's, however many others there are.
-import ./comparison { Check, Comparison, compare_parts, has_earned_counts, is_about }
+import ./comparison {
+  Check, Comparison, compare_parts, has_earned_counts, is_about, prefers_easy_points,
+}
 import ./counters { Combination, Counter, Ranges }
 import ./divisibility { is_prime }
 import ./matching { match_parts_throughout }
@@ -67,10 +69,11 @@ spec fn Sweep.has_each_witness(self) -> Bool {
   }
 }
 
-spec fn is_true_at_its_combination(witness: Witness) -> Bool {
+spec fn is_right_at_its_combination(witness: Witness) -> Bool {
   any Sources.pair(_, parsed_at) returned pair {
     parsed_at == witness.combination
       and (not is_prime(witness.point.prime) or witness.is_true(pair))
+      and prefers_easy_points(witness, pair)
   }
 }
 
@@ -90,10 +93,11 @@ pub fn sweep(sources: Sources, ranges: Ranges, wanted_bits: ErrorBits) -> Sweep 
   claim if succeeds { result.has_real_findings(ranges) }
 
   // Each difference has a witness at the combination that it names. Every witness is true of the
-  // formulas as they're parsed at its own combination, and so it reproduces.
+  // formulas as they're parsed at its own combination, and so it reproduces. If an easy point
+  // shows one of its differences there, it's at the first such point.
   claim if succeeds {
     result.has_each_witness() and every witness in result.witnesses {
-      ranges.has(witness.combination) and is_true_at_its_combination(witness)
+      ranges.has(witness.combination) and is_right_at_its_combination(witness)
     }
   }
 
@@ -113,7 +117,7 @@ pub fn sweep(sources: Sources, ranges: Ranges, wanted_bits: ErrorBits) -> Sweep 
     }
 
     invariant every witness in summary.witnesses {
-      ranges.has(witness.combination) and is_true_at_its_combination(witness)
+      ranges.has(witness.combination) and is_right_at_its_combination(witness)
     }
 
     combination = ranges.combination(position)
@@ -140,6 +144,7 @@ fn compare_at(
       and parsed_at == combination
       and result.is_planned(pair, wanted_bits)
       and result.has_true_witnesses(pair)
+      and result.has_easy_witnesses(pair)
       and has_earned_counts(result.checks, pair)
   }
 
