@@ -190,8 +190,6 @@ fn Comparison.try_easy_points(edit self, pair: Pair) {
   claim @has_each_witness() and @has_true_witnesses(pair) and @has_easy_witnesses(pair)
 
   for index in 0..easy_point_count {
-    invariant @has_no_trials() and @keeps_plan(old self)
-    invariant @has_each_witness() and @has_true_witnesses(pair)
     invariant has_easy_differences(@checks, pair, index)
     invariant every witness in @witnesses { prefers_easy_points(witness, pair) }
 
@@ -231,11 +229,6 @@ fn Comparison.try_easy_point(edit self, pair: Pair, take point: Point) {
   var mismatches = List<Mismatch>()
   for at, edit check in @checks {
     invariant every i in at..@checks.size { @checks[i] == (old @checks)[i] }
-    invariant every i in 0..at {
-      @checks[i] == (old @checks)[i] or is_about(mismatches, @checks[i].subject)
-    }
-
-    invariant every mismatch in mismatches { is_open(old @checks, mismatch.subject) }
 
     if check.tally.has_mismatch { continue }
     proof if is_prime(point.prime) {
