@@ -33,8 +33,8 @@ chance that formulas which differ would be called probably equal. It's at most 2
 `--bits N`. The bounds are on the numerator of the two formulas' difference.
 
 A difference comes with a witness: a prime, a value for each variable, and the two results modulo
-that prime. The formulas differ at those values in ordinary arithmetic too. The numbers change from
-run to run, so `replay` checks the witnesses in a saved report.
+that prime. The formulas differ at those values in ordinary arithmetic too. `replay` checks the
+witnesses in a saved report.
 
     $ tmp/formeq compare demo/original.txt demo/mistaken.txt | tee tmp/report.txt
     Different.
@@ -46,12 +46,12 @@ run to run, so `replay` checks the witnesses in a saved report.
       rate: probably equal (chance of error at most 2^-238)
       growth: different
 
-    Witness modulo the prime 105755901705999364166592523659349558819
-      a = 16618756512875215285287751241411318823
-      b = 22628307922205976963903789007603644032
-      payment = 99307808206102006995439408668524405020
-      formula: 32865722346849145135922719835678052997 != 55411302311612639198577274795382755843
-      part growth: 12196000601968519597683383332037791036 != 48827726860917250517883183996074332186
+    Witness modulo the prime 170141183460469231731687303715884105727
+      a = 2
+      b = 3
+      payment = 4
+      formula: 54973056077226689199014384314707963949 != 98968566057945161336274685801622243051
+      part growth: 148036852098672416882797179505587951205 != 13233068298469123446980295933456882672
 
     $ tmp/formeq replay demo/original.txt demo/mistaken.txt tmp/report.txt
     Witness 1 reproduces exactly.
@@ -66,6 +66,25 @@ run to run, so `replay` checks the witnesses in a saved report.
 It's undecided if eight trials in a row divide by zero, or if no difference is found and the bounds
 reach about 2^122, beyond which these primes say nothing about the chance of error. The bounds don't
 see factors cancel, so a recurrence such as `z2 = (r*z1 + 1)/z1` gets there in about 120 steps.
+
+## Witnesses that you can check by hand
+
+Before its random trials, `compare` tries ten easy points, modulo the prime 2^127 - 1. The first
+gives the variables the values 2, 3, 4 and so on, in order of first use. The second starts at 3, and
+the tenth at 11. A difference's witness is the first of them that shows it, so it's the same on
+every run. For `(x+y)^2` against `x^2+y^2`, that's:
+
+    Witness modulo the prime 170141183460469231731687303715884105727
+      x = 2
+      y = 3
+      formula: 25 != 13
+
+The two results are remainders modulo the prime, so a negative number or a fraction looks huge: -1
+is the prime less 1.
+
+An easy point that agrees, or divides by zero, counts toward neither the trials nor the chance of
+error. A difference that none of them shows gets a random witness, which changes from run to run.
+Easy witnesses are printed in the order of their points, and random ones after them.
 
 ## Comparing for every term
 
@@ -93,7 +112,9 @@ counter changes slowest. A range's ends have up to 18 digits, and may be negativ
 
 The formulas are different if they differ at any combination, and otherwise undecided if any is. The
 same goes for each pair of named parts. Each difference has one witness, at its first combination.
-That lists the counters, as in `for n = -2`, so `replay` needs no option.
+That lists the counters, as in `for n = -2`, so `replay` needs no option. Counters keep their own
+values at an easy point, and only the other variables are numbered. Witnesses are ordered by
+combination, and then by point.
 
 ## Notation
 
@@ -130,15 +151,19 @@ Proved, of the formulas and of each pair of named parts, **wherever the modulus 
 - Each difference has a witness, and every witness is true: both sides are defined at its point,
   they differ there in ordinary arithmetic, and it has their two remainders. `replay`'s check
   accepts exactly the true witnesses.
+- A difference that an easy point shows is always found, whatever the random numbers are, and its
+  witness is at the first easy point that shows it.
 - A trial is discarded just if a side divides by zero, and then it never counts as agreement.
   A trial in which the sides differ is never passed over while a verdict is still needed.
 - It's undecided only after eight discarded trials, or if the bounds reach about 2^122.
 - There are no more agreements than there were newly drawn primes and points at which the two sides
-  agree. The trial that matches renamed parts isn't among those.
+  agree. The easy points, and the trial that matches renamed parts, aren't among those.
 - A trial agrees only at a root of the difference's numerator. That polynomial isn't zero if the
   sides differ at any point whose values are whole numbers from 0 to 2^127 - 1.
 
 Proved for any modulus:
+- The easy points have the modulus 2^127 - 1, and number the variables as described above, given
+  their order.
 - The modular sums, products, powers and inverses are exact.
 - The bounds on degree and coefficients are bounds on that same polynomial, unless "too large".
   src/polynomial.stet defines what they measure.
@@ -153,7 +178,8 @@ as they were read:
   the ranges, each with enough agreements for the chance of error that you asked for.
 - Any other verdict is the one that was reached at the combination that it names.
 - Each difference has a witness at that combination. Wherever the modulus is prime, every witness is
-  true of the formulas as they're parsed at its own combination.
+  true of the formulas as they're parsed at its own combination, and is at the first easy point that
+  shows its difference there, if any does.
 
 Argued by hand, in the comments of src/tally.stet, src/primes.stet and src/sweep.stet: the step from
 those facts to a probability. It rests on the Schwartz-Zippel lemma, the number of 127-bit primes,
@@ -163,7 +189,11 @@ independent.
 Only tested:
 - Parsing and the arithmetic of exponents, against exact fractions, the tests' own and Python's.
 - That a round of the prime test is Miller-Rabin's, and how random bits become a number or a prime.
-- Which parts are paired.
+- Which parts are paired. Renamed parts are paired at a random point, so there's a tiny chance that
+  two unrelated ones are paired on one run, and get a witness that other runs lack.
+- That 2^127 - 1 is prime, as is well known.
+- The order of the variables and of the witnesses, that a difference has no second witness, and that
+  differences at the same easy point share one.
 - With `--for`: reading the ranges, putting the counters' values in place, the refusals and the
   counts. Also that a difference outranks "undecided", that the combination named is the first, and
   that no other has a witness.
@@ -176,8 +206,9 @@ probable. The proof that inverses are exact rests on that check, whose failure s
 
 ## Speed
 
-A page takes a few milliseconds. A sum of a million fractions (32 MB) takes about a second, and two
-formulas with a million named parts each take about three. test/large.py has these cases.
+A page takes a few milliseconds. A sum of a million fractions (32 MB) takes about two seconds, and two
+formulas with a million named parts each take about five. test/large.py has these cases. Whatever is
+equal is evaluated at all ten easy points, which at that size is often most of the time.
 
 With `--for`, each combination draws its own primes, which takes about half a millisecond, and each
 one parses the formulas again. So 360 terms of a short formula take a fifth of a second, and 100,000
