@@ -206,9 +206,9 @@ probable. The proof that inverses are exact rests on that check, whose failure s
 
 ## Speed
 
-A page takes a few milliseconds. A sum of a million fractions (32 MB) takes about two seconds, and two
-formulas with a million named parts each take about five. test/large.py has these cases. Whatever is
-equal is evaluated at all ten easy points, which at that size is often most of the time.
+A page takes a few milliseconds. A sum of a million fractions (32 MB) takes about two seconds, and
+two formulas with a million named parts each take about five. test/large.py has these cases.
+Whatever is equal is evaluated at all ten easy points, which at that size is often most of the time.
 
 With `--for`, each combination draws its own primes, which takes about half a millisecond, and each
 one parses the formulas again. So 360 terms of a short formula take a fifth of a second, and 100,000
