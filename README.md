@@ -141,53 +141,54 @@ Two kinds of slip are accepted without a word, so watch for them:
 
 ## What's proved, and what's tested
 
-The proofs start at the parsed formulas, and end at the verdicts and witnesses, before those are
-printed. They measure the code against exact fractions, which src/meaning.stet defines. They're
-about runs that finish, and don't show that a run does.
+The proofs cover the work between reading the formulas and printing the report. They measure the
+code against exact fractions, which src/meaning.stet defines. They don't show that a run finishes.
 
-Proved, of the formulas and of each pair of named parts, **wherever the modulus really is prime**:
-- Evaluation gives the exact value modulo the prime, or none just if that divides by zero there.
-- What's equal wherever both sides are defined is never called different.
-- Each difference has a witness, and every witness is true: both sides are defined at its point,
-  they differ there in ordinary arithmetic, and it has their two remainders. `replay`'s check
-  accepts exactly the true witnesses.
-- A difference that an easy point shows is always found, whatever the random numbers are, and its
-  witness is at the first easy point that shows it.
-- A trial is discarded just if a side divides by zero, and then it never counts as agreement.
-  A trial in which the sides differ is never passed over while a verdict is still needed.
-- It's undecided only after eight discarded trials, or if the bounds reach about 2^122.
-- There are no more agreements than there were newly drawn primes and points at which the two sides
-  agree. The easy points, and the trial that matches renamed parts, aren't among those.
-- A trial agrees only at a root of the difference's numerator. That polynomial isn't zero if the
-  sides differ at any point whose values are whole numbers from 0 to 2^127 - 1.
+Proved of the formulas, and of each pair of named parts, **provided that the modulus is prime**:
+- Each side is evaluated exactly, modulo the prime.
+- Two sides that are equal wherever both are defined are never called different.
+- Every difference that's reported has a witness, and every witness is true: both sides are defined
+  there, they differ in ordinary arithmetic, and its two results are their remainders.
+- Once `replay` has read a witness, it accepts it if it's true, and not otherwise.
+- A difference that an easy point shows is always found, whatever the random numbers are. Its
+  witness is the first easy point that shows it.
+- Each trial is recorded as what it was: an agreement, a difference, or a discard if a side divides
+  by zero. That no trial is left out of the record is only tested.
+- Each agreement needs a newly drawn prime and point of its own, where both sides are defined and
+  agree. The easy points don't count, nor does the trial that pairs renamed parts.
+- The verdict is "undecided" only after eight discarded trials, or if the bounds reach about 2^122.
 
-Proved for any modulus:
-- The easy points have the modulus 2^127 - 1, and number the variables as described above, given
-  their order.
-- The modular sums, products, powers and inverses are exact.
-- The bounds on degree and coefficients are bounds on that same polynomial, unless "too large".
+Also proved:
+- The easy points have the modulus and the values that are described above, given the variables'
+  order.
+- Sums, products and powers modulo a 127-bit number are exact. Each inverse is checked on every
+  call, by multiplying it back, and a wrong one stops the program.
+
+**The chance of error is only partly proved.** These steps toward it are proved:
+- With a prime modulus, a trial agrees only at a root of one polynomial, the numerator of the two
+  sides' difference. That polynomial isn't zero if they differ at any point whose values are whole
+  numbers from 0 to 2^127 - 1.
+- The bounds on its degree and coefficients are true, unless they're "too large".
   src/polynomial.stet defines what they measure.
-- The verdict is "probably equal" only after enough agreements for the chance of error that you
-  asked for, if the bound on one trial is right.
-- A modulus is only drawn if it passes enough rounds of the prime test, each with a newly drawn
-  base, for what that bound allows for a composite one.
+- Each random modulus has passed enough rounds of the prime test, each with a newly drawn base.
+- "Probably equal" is said only after enough agreements for the chance that you asked for, if the
+  formula for one trial's chance of error is right.
 
-With `--for`, all of that holds of the comparison at each combination. Also proved, from the ranges
-as they were read:
+That formula, and how the trials' chances combine, are argued by hand in the comments of
+src/tally.stet, src/primes.stet and src/sweep.stet. The argument rests on the Schwartz-Zippel lemma,
+the number of 127-bit primes, the 1-in-4 bound on a Miller-Rabin round, and the system's random
+numbers being uniform and independent.
+
+With `--for`, all of this holds of the comparison at each combination. Also proved:
 - The formulas, or a pair of parts, are "probably equal" only if they were at every combination in
-  the ranges, each with enough agreements for the chance of error that you asked for.
+  the ranges, each with enough agreements for the chance that you asked for.
 - Any other verdict is the one that was reached at the combination that it names.
-- Each difference has a witness at that combination. Wherever the modulus is prime, every witness is
-  true of the formulas as they're parsed at its own combination, and is at the first easy point that
-  shows its difference there, if any does.
-
-Argued by hand, in the comments of src/tally.stet, src/primes.stet and src/sweep.stet: the step from
-those facts to a probability. It rests on the Schwartz-Zippel lemma, the number of 127-bit primes,
-the 1-in-4 bound on a Miller-Rabin round, and the system's random numbers being uniform and
-independent.
+- A difference has a witness at that combination. If the modulus is prime, the witness is true
+  there, and is the first easy point that shows the difference there, if any does.
 
 Only tested:
-- Parsing and the arithmetic of exponents, against exact fractions, the tests' own and Python's.
+- Reading the formulas and working out their exponents, against exact fractions, the tests' own and
+  Python's.
 - That a round of the prime test is Miller-Rabin's, and how random bits become a number or a prime.
 - Which parts are paired. Renamed parts are paired at a random point, so there's a tiny chance that
   two unrelated ones are paired on one run, and get a witness that other runs lack.
@@ -200,9 +201,6 @@ Only tested:
 - That the bounds are small enough to be useful, and that parts which the formula doesn't use leave
   its bounds alone.
 - The exit codes, the report's numbers and wording, such as "not proven", and reading it back.
-
-Checked at run time: each modular inversion is multiplied back, since the prime test is only
-probable. The proof that inverses are exact rests on that check, whose failure stops the program.
 
 ## Speed
 
