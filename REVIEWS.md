@@ -37,3 +37,42 @@ I saw each of these. None is clearly against the rules, but each could hurt a us
 
 The owner has already settled one more, which is still the likeliest way to a misleading exit code:
 if both files end with `n = 3`, it's 0, even when an earlier `f` is reported as different.
+
+## 2027-01-08, at 09bded2: a second review, and no bug found
+
+### What I tried
+- 20,000 random exponents, built from fractions and decimals of up to thousands of bits, against
+  Python. Every result and refusal matched. The 18,000 random witnesses all replayed, and their
+  moduli passed a separate prime test. No prime or value came twice, and their bits looked even.
+- Textbook identities at size: a 59 by 59 determinant by elimination, Welford's variance of 50,000
+  values, Neville against Lagrange at 300 points, loan schedules and a 600-step binomial tree.
+- 1,500 random pairs against the build from before easy points (4ae5f52), half of them with `--for`.
+  The exit codes and the lines above the witnesses were the same, and the old reports all replayed.
+- Signals during a long run, pipes that stall for 70 s in either direction, closed and non-blocking
+  output, one core, file names that aren't UTF-8, and odd options. Memory stays flat under `--for`.
+- Number formats from other programs, stray control characters, 3,000 counters, and the order of
+  the lists of variables that one formula lacks, with 200,000 names and more.
+
+### For the owner to decide
+I saw each of these. None is clearly against the rules. The five points above are still open.
+
+6. **The caret's look-alike `ˆ` (U+02C6) can make different formulas "probably equal".** It can come
+   from a PDF or from a keyboard's accent key, and it counts as a letter. `aˆ-1 + bˆ-2` against
+   `aˆ-2 + bˆ-1` exits with 0, since each is read as the variables `aˆ` and `bˆ`, less 3. And
+   `xˆ2*xˆ3` against `xˆ5` is "Different". NOTES.md accepts names that look like powers, but the one
+   hint that README.md offers, the list of variables that a formula lacks, doesn't appear in the
+   first case. Should this character be refused?
+7. **Point 1 is worse with two states: undecided from 27 steps, in a 3 KB file.** Start at `a = A`,
+   `b = B` and `c = C`. Number the names at each step, which has `u = a+2*h*b+h^2*c+Q`, `v = b+h*c`,
+   `w = c+Q`, `K = u/(u+R)` and `L = v/(u+R)`. One file goes on with `a = (1-K)*u`, `b = (1-K)*v`
+   and `c = w-L*v`. The other has Joseph's form: `a = (1-K)^2*u+K^2*R`, `b = (1-K)*(v-L*u)+K*L*R`
+   and `c = w-2*L*v+L^2*(u+R)`. They're probably equal at 26 steps, and "too large" (exit 3) at 27.
+   Should the figure of 120 steps in NOTES.md be lowered, or the bounds be tightened?
+8. **A part is called "only in the second formula" when the first file ends with its namesake.**
+   `rate = r/12; value = P*rate` against `rate = r/12; value = P/rate; net = value - fee` prints
+   "value: only in the second formula". Both files define `value`, and that's where the slip is, but
+   the two are never compared, since a formula's own name isn't a part. Should they be?
+9. **A missing `*` just before a second `=` is accepted.** `y = 2x = 4*z` is read as the part
+   `y = 2` and a formula named `x`, so it's "probably equal" to `4*z`. The only hint is "y: only in
+   the first formula". It follows from layout not counting, and is refused if `x` is also used in
+   an expression up to there. Should README.md list it with the other silent slips?
