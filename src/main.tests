@@ -455,3 +455,9 @@ test "easy witnesses are ordered by combination, and don't number the counters" 
       == CommandResult { stdout: "Witness 1 reproduces exactly.\nWitness 2 reproduces exactly.\n" }
   })
 }
+
+test "a caret that isn't one is refused" with scenarios {
+  with_formulas("a\u{2c6}-1 + b\u{2c6}-2\n", "a\u{2c6}-2 + b\u{2c6}-1\n", () => {
+    expect run_command("compare a b") == refused("a:1:2: unexpected character \u{2c6} (U+02C6)")
+  })
+}
