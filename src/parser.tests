@@ -114,3 +114,19 @@ test "no invisible character can make two names differ" {
     expect problem("x{char}").starts_with("1:2: unexpected character")
   }
 }
+
+// Modifier letters and symbols that a font, a keyboard or a PDF may give for ^.
+const false_carets = "\u{2c4}\u{2c6}\u{2f0}\u{2038}\u{2191}\u{2227}\u{2303}\u{ff3e}"
+
+test "a false caret is refused at its place, wherever it stands outside a comment" (seed: u64) {
+  var rng = random.new(seed)
+  source = "rate = 1.5*Δt; " + model.random_tree(edit rng, 2).source()
+  for char in false_carets.chars {
+    message = "unexpected character {char} (U+{Int(char).hex(4).upper_ascii()})"
+    expect parse("# {char}\n{source} #{char}") == parse(source)
+    for (at, _) in unicode.char_indices(source) {
+      (front, back) = (source[..at], source[at..])
+      expect problem("{front}{char}{back}") == "1:{front.char_count() + 1}: {message}"
+    }
+  }
+}
