@@ -22,7 +22,8 @@ None.
   "undecided".
 - So are equal recurrences that divide by their own results, from about 120 steps, since their
   bounds can double with each step. Differences between them are still found.
-- Names that only look alike, or look like powers, are accepted as different names.
+- Names that only look alike, or look like powers, are accepted as different names. But the caret's
+  look-alike U+02C6 is refused anywhere outside a comment, with its place and code.
 - A file's layout never decides what its formula is, and is no reason to refuse it.
 - The exit code follows the whole formulas alone, whatever their parts do.
 - A division by zero discards the trial only for the formula or parts that depend on it.

@@ -130,6 +130,7 @@ combination, and then by point.
   comparison.
 - A name is made of letters in any alphabet, with their marks and accents, the digits 0 to 9 and
   `_`. Any name that isn't defined is a variable, even `pi`, `e` or `i`. There are no functions.
+  The caret's look-alike `ˆ` (U+02C6) isn't taken for a letter, and is refused.
 
 Two kinds of slip are accepted without a word, so watch for them:
 - **Names that look alike are different names.** The micro sign µ isn't the Greek μ, and `xⁿ` is one

@@ -21,6 +21,9 @@ const digits = ascii_set("0123456789")
 const name_bytes = ascii_set_where(c => c is 'a'..='z' | 'A'..='Z' | '0'..='9' | '_')
 const line_breaks = ascii_set("\r\n")
 
+// This looks like ^, but Unicode counts it as a letter.
+const false_caret: Char = '\u{2c6}'
+
 pub type Lexer {
   source: Str,
   pub readonly token: Token = :end,
@@ -116,6 +119,8 @@ fn Lexer.name_end(self) -> Size {
 
 // Many alphabets write a vowel or an accent as a mark on the letter before it.
 fn fits_in_name(char: Char, is_first: Bool) -> Bool {
+  if char == false_caret { return false }
+
   is_mark = unicode.category(char) is :nonspacing_mark | :spacing_mark | :enclosing_mark
   (unicode.is_letter(char) or (is_mark and not is_first)) and not unicode.is_default_ignorable(char)
 }
