@@ -461,3 +461,54 @@ test "a caret that isn't one is refused" with scenarios {
     expect run_command("compare a b") == refused("a:1:2: unexpected character \u{2c6} (U+02C6)")
   })
 }
+
+const two_witnesses = """
+  Different.
+  Trials: 0 agreed, 1 differed, 0 discarded for dividing by zero
+  Bounds on the difference: degree 3, coefficient bits 4
+
+  Named parts:
+    p: different
+    q: different
+
+  {easy_heading}
+    x = 2
+    formula: 3 != 4
+    part p: 3 != 4
+
+  {easy_heading}
+    x = 3
+    part q: 3 != 9
+
+  """
+
+fn replay_of(report: Str) -> CommandResult {
+  scenarios.write_file("report", report)
+  run_command("replay a b report")
+}
+
+fn with_two_witnesses(scene: fn()) {
+  with_formulas("p = x+1\nq = (x-2)*x\nf = p+q\n", "p = x+2\nq = (x-2)*x*x\nf = p+q\n", scene)
+}
+
+test "a result that replay wouldn't check is refused" with scenarios {
+  with_two_witnesses(() => {
+    expect run_command("compare a b").stdout == two_witnesses
+
+    falsified = two_witnesses.replace("formula: 3 != 4", "formula: 7 != 9")
+    stray = "this result isn't in a witness, so check the heading and the indentation above it"
+    expect replay_of(falsified.replace("different\n\nWitness", "different\n\n Witness"))
+      == refused("report:11: {stray}")
+    expect replay_of(two_witnesses.replace("  part p: 3 != 4", "part p: 7 != 9"))
+      == refused("report:12: {stray}")
+  })
+}
+
+test "a report that's cut off is refused" with scenarios {
+  with_two_witnesses(() => {
+    for (line_count, named_at) in [(12, 7), (11, 6), (7, 1)] {
+      expect replay_of(two_witnesses.lines()[..line_count].join("\n"))
+        == refused("report:{named_at}: this difference has no witness with a result for it")
+    }
+  })
+}
