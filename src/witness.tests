@@ -1,8 +1,10 @@
 import random
 import ./comparison { compare }
+import ./counters { ranges_of }
 import ./model
-import ./report { report }
+import ./report { report, sweep_report }
 import ./sources { sources_of }
+import ./sweep { sweep }
 
 pub fn read_all(report: Str, sources: Sources) -> List<Witness> {
   var witnesses = List<Witness>()
@@ -102,4 +104,96 @@ test "a damaged counter is refused" {
     line: 3,
     problem: :repeated_variable,
   }
+}
+
+// Returns two formulas, and a report on them that has at least one witness. Their names are the
+// report's own words, and their parts first differ at various points, if they differ at all.
+fn random_report(edit rng: random.Rng) -> (Sources, Text) {
+  var names = ["formula", "part", "and", "for", "different", "Different", "Witness", "\u{e9}"]
+  rng.shuffle(edit names)
+  (x, n, has_counter) = (names[0], names[1], rng.chance(0.5))
+  slips = ["1", "({x} - 2)", "({x} - 2)*({x} - 3)", "({n} - 1)", "0"]
+  var first = "", second = ""
+  for index, name in names[2..6] {
+    value = if has_counter { "{x}^{n} + {index}" } else { "{x} + {index}" }
+    first.add("{name} = {value}; ")
+    second.add("{name} = {value} + {slips[rng.below(if index == 0 { 4 } else { 5 })]}; ")
+  }
+
+  last = names[rng.between(2, 5)]
+  texts = sources_of("{first}{last} + 0*{names[6]}", "{second}{last}")
+  if not has_counter {
+    return (texts, report(texts.pair(), compare(texts.pair(), 1)))
+  }
+
+  ranges = ranges_of("{n}=1..2")
+  (texts, sweep_report(texts, ranges, texts.names(ranges.combination(0)), sweep(texts, ranges, 1)))
+}
+
+// For a line of an undamaged report that names a difference, returns how its result's line starts.
+fn result_start(line: Str) -> Text? {
+  if line.starts_with("Different") { return "\n  formula: " }
+
+  (names, verdict) = (try line.strip_prefix("  ")).cut_text(": ")
+  if (try verdict).starts_with("different") { "\n  part {names}: " } else { none }
+}
+
+// Returns none for a line that's deleted.
+fn damaged(line: Str, edit rng: random.Rng) -> Text? {
+  match rng.below(9) {
+    0 => " {line}"
+    1 => "\t{line.trim()}"
+    2 => "{line.trim()}"
+    3 => "\u{feff}{line}"
+    4 => "{line} "
+    5 => "\n{line}"
+    6 => "{line} = 1"
+    7 => "  for {line.trim()} = 1"
+    else => none
+  }
+}
+
+test "a damaged report is refused, or else has every result read and one for each difference" (
+  seed: u64,
+) {
+  var rng = random.new(seed)
+  (texts, original) = random_report(edit rng)
+  lines = original.lines()
+  for _ in 0..40 {
+    var text = "", wanted = List<Text>()
+    for line in lines[..if rng.chance(0.5) { lines.size } else { rng.below(lines.size) }] {
+      kept = if rng.chance(0.1) { damaged(line, edit rng) else continue } else { "{line}" }
+      text.add("{kept}\n")
+      if not kept.ends_with(" = 1") and result_start(line) is some(start) { wanted.push(start) }
+    }
+
+    witnesses = read_all(text, texts) catch _ { continue }
+    if witnesses.is_empty() { continue }  // The command refuses this too.
+
+    read_back = witnesses.map(witness => witness.describe(texts.pair(witness.combination))).join("")
+    expect read_back.count(" != ") == text.count(" != ")
+    expect wanted.all(start => read_back.contains(start))
+  }
+}
+
+test "a report replays among other text, twice over, or with nothing above its witnesses" (
+  seed: u64,
+) {
+  var rng = random.new(seed)
+  (texts, original) = random_report(edit rng)
+  witnesses = read_all(original, texts)
+  expect witnesses.size == original.count(heading)
+  expect witnesses.all(witness => witness.reproduces(texts.pair(witness.combination)))
+
+  notes =
+    "Different people saw this.\nResult: different\n  note: different\nformula: differently?\n"
+  for text in [
+    notes + original.replace("\n\n", "\n{notes}\n") + notes,
+    unicode.nfd(original).replace("\n", "\r\n"),
+    heading + (original.cut_text(heading).1 else ""),
+  ] {
+    expect read_all(text, texts) == witnesses
+  }
+
+  expect read_all(original + original, texts) == witnesses + witnesses
 }
