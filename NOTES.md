@@ -14,6 +14,9 @@ None.
 7. A witness found with counters replays exactly from the report and the two formulas alone.
 8. The same files and options give the same easy witnesses on every run.
 9. `replay` accepts an easy witness like any other.
+10. `replay` exits with 0 only if it checked every result line in the report, and every difference
+    that the report names has one.
+11. Every report with a witness that `compare` prints replays with exit code 0.
 
 ## Other rules
 - The notation is the one in README.md.
@@ -41,6 +44,12 @@ None.
   about a million bits is refused, since a tower of powers would use up all memory.
 - `replay` refuses a report that has no witness, or whose witness lacks one of the variables.
   It reads the counters from each witness, and ignores one that neither formula has.
+- `replay` also refuses a report, and names the line, if one with ` != ` isn't a result in a witness,
+  or if one names a difference that no witness has a result for. A file counts as one report, so in
+  two that were joined, either's witness will do.
+- A line names a difference if, whatever its indentation, it starts with `Different.` or
+  `Different, first at`, or is like `u: different`, with no word right after that. In the last case,
+  it has to be listed under "Named parts:", or else name parts that the formulas have.
 
 ## Rules for easy points
 - There are ten, all modulo the prime 2^127 - 1. The first gives the variables 2, 3, 4 and so on, in

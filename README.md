@@ -34,7 +34,9 @@ chance that formulas which differ would be called probably equal. It's at most 2
 
 A difference comes with a witness: a prime, a value for each variable, and the two results modulo
 that prime. The formulas differ at those values in ordinary arithmetic too. `replay` checks the
-witnesses in a saved report.
+witnesses in a saved report. It passes over your notes around them, but refuses a damaged report:
+one that has a line with ` != ` outside a witness, or names a difference that no witness has a
+result for.
 
     $ tmp/formeq compare demo/original.txt demo/mistaken.txt | tee tmp/report.txt
     Different.

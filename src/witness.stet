@@ -10,6 +10,9 @@ import ./sources { Sources }
 
 const heading = "Witness modulo the prime "
 
+// Any line of a report that has this is a result, and has to be checked.
+const result_sign = " != "
+
 // A witness is about the formulas as they're parsed at its combination.
 pub data Witness { combination: Combination = [], point: Point, mismatches: List<Mismatch> }
 
@@ -57,6 +60,8 @@ pub table Problem   | message: Str {
   repeated_variable | "this variable already has a value"
   missing_variable  | "this witness lacks one of the formulas' variables"
   no_mismatch       | "this witness has no mismatch"
+  stray_result      | "this result isn't in a witness, so check the heading and the indentation above it"
+  missing_result    | "this difference has no witness with a result for it"
 }
 
 pub data Damage { line: Int, problem: Problem }
@@ -75,12 +80,25 @@ fn Context.new(sources: Sources, take combination: Combination) -> Context {
   Context { combination, pair, first_parts, second_parts }
 }
 
-// Reads back the witnesses that `describe` wrote in a report, and passes over the rest of it. Each
-// is handed over with the formulas at its own combination.
+// Finds the pair of parts that's written as `u`, or as `u and v`.
+fn Context.find_parts(self, names: Str) -> Subject? {
+  (first, second) = names.cut_text(" and ")
+  :parts(try @first_parts.get(first), try @second_parts.get(second else first))
+}
+
+// Reads back the witnesses that `describe` wrote in a report, and hands each over with the formulas
+// at its own combination. It fails if a result is outside them, or if the report names a difference
+// that they have no result for. Other text is passed over.
 pub fn read_each(report: Str, sources: Sources, handle: fn(Witness, Pair)) {
   lines = report.lines()
   var latest: Context? = none
+  var witnessed = Set<Subject>(), is_in_witness = false
   for start, line in lines {
+    is_in_witness = line.starts_with(heading) or (is_in_witness and line.starts_with("  "))
+    if not is_in_witness and line.contains(result_sign) {
+      fail Damage { line: start + 1, problem: :stray_result }
+    }
+
     digits = line.strip_prefix(heading) else continue
     prime = read_prime(digits) else fail Damage { line: start + 1, problem: :bad_prime }
 
@@ -94,9 +112,42 @@ pub fn read_each(report: Str, sources: Sources, handle: fn(Witness, Pair)) {
 
     for_each_entry(lines, start, entry => witness.read_entry(unicode.nfc(entry), context))
     if witness.omission(context.pair) is some(problem) { fail Damage { line: start + 1, problem } }
+    for mismatch in witness.mismatches { witnessed.add(mismatch.subject) }
     handle(witness, context.pair)
     latest = context
   }
+
+  check_differences(lines, witnessed, latest)
+}
+
+// Every difference that a line names has to be among those that were witnessed. The line may have
+// lost or gained some space. There's a context unless the report has no witness.
+fn check_differences(lines: [Str], witnessed: Set<Subject>, context: Context?) {
+  var is_in_list = false
+  for index, line in lines {
+    text = unicode.trim(line.trim_prefix("\u{feff}"))
+    is_in_list = text == "Named parts:" or (is_in_list and line.starts_with(" "))
+
+    is_missing = if text.starts_with("Different.") or text.starts_with("Different, first at ") {
+      not witnessed.has(:whole)
+    } else if called_different(text) is some(label) {
+      match context?.find_parts(unicode.nfc(label)) {
+        some(subject) => not witnessed.has(subject)
+        none => is_in_list  // Elsewhere it's other text, such as a list of variables.
+      }
+    } else {
+      false
+    }
+
+    if is_missing { fail Damage { line: index + 1, problem: :missing_result } }
+  }
+}
+
+// Returns the label from a line such as `u and v: different, first at n = 2`.
+fn called_different(text: Str) -> Str? {
+  (label, rest) = text.cut_text(": different")
+  more_words = (try rest).trim_start().get(0) is some(byte) and byte.is_letter()
+  if more_words { none } else { label }
 }
 
 // A witness's entries are the indented lines below its heading.
@@ -132,16 +183,17 @@ fn Witness.has_value_for(self, name: Str) -> Bool {
 
 // Reads any entry but a counter's.
 fn Witness.read_entry(edit self, entry: Str, context: Context) {
+  if entry.contains(result_sign) { return @read_result(entry, context) }
   if cut_counter(entry) is not none { return }
 
-  if entry.cut_text(" = ") is (name, some(digits)) {
-    if @has_value_for(name) { fail Problem.repeated_variable }
-    @point.variables[name] = read_number(digits, @point.prime)
-    return
-  }
+  (name, some(digits)) = entry.cut_text(" = ") else fail Problem.bad_line
+  if @has_value_for(name) { fail Problem.repeated_variable }
+  @point.variables[name] = read_number(digits, @point.prime)
+}
 
+fn Witness.read_result(edit self, entry: Str, context: Context) {
   (subject, some(values)) = entry.cut_text(": ") else fail Problem.bad_line
-  (first, some(second)) = values.cut_text(" != ") else fail Problem.bad_line
+  (first, some(second)) = values.cut_text(result_sign) else fail Problem.bad_line
   @mismatches.push(Mismatch {
     subject: read_label(subject, context),
     first: read_number(first, @point.prime),
@@ -159,10 +211,7 @@ fn read_label(text: Str, context: Context) -> Subject {
   if text == "formula" { return :whole }
 
   names = text.strip_prefix("part ") else fail Problem.bad_line
-  (first_name, second_name) = names.cut_text(" and ")
-  first = context.first_parts.get(first_name) else fail Problem.unknown_part
-  second = context.second_parts.get(second_name else first_name) else fail Problem.unknown_part
-  :parts(first, second)
+  context.find_parts(names) else fail Problem.unknown_part
 }
 
 fn Witness.omission(self, pair: Pair) -> Problem? {

@@ -197,3 +197,27 @@ test "a report replays among other text, twice over, or with nothing above its w
 
   expect read_all(original + original, texts) == witnesses + witnesses
 }
+
+test "a result can't pass for the value of a variable or a counter that the formulas lack" {
+  result = each("formula: 7 != 9 = 1", "for formula: 7 != 9 = 1")
+  expect read_lines("  x = 2\n  formula: 1 != 2\n  {result}") fails Damage { line: 4, .. }
+}
+
+test "a difference needs a result for just its own subject" {
+  texts = sources_of("formula = 1; v = 2; 0", "formula = 3; v = 4; 1")
+  witness = "\n{heading}{i128.max_value()}\n  formula: 0 != 1\n  part formula and v: 1 != 4\n"
+  expect read_all("Named parts:\n  formula and v: different{witness}", texts).size == 1
+
+  for line in [
+    "  formula: different",
+    "  v and formula: different",
+    "  gone: different",
+    "v: different, first at n = 2",
+    "  v: different  <- look here",
+  ] {
+    expect read_all("Named parts:\n{line}{witness}", texts) fails Damage {
+      line: 2,
+      problem: :missing_result,
+    }
+  }
+}
