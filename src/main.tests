@@ -512,3 +512,11 @@ test "a report that's cut off is refused" with scenarios {
     }
   })
 }
+
+test "a witness that lacks an exponent's counter is the report's fault" with scenarios {
+  with_formulas("x^n\n", "x^n+1\n", () => {
+    report = run_command("compare a b --for n=1..2").stdout
+    expect replay_of(report.replace("  for n = 1\n", ""))
+      == refused("report:4: this witness lacks a counter that an exponent needs")
+  })
+}
