@@ -167,7 +167,12 @@ test "a damaged report is refused, or else has every result read and one for eac
       if not kept.ends_with(" = 1") and result_start(line) is some(start) { wanted.push(start) }
     }
 
-    witnesses = read_all(text, texts) catch _ { continue }
+    // The formulas are sound, so a refusal has to be of one of the report's lines.
+    witnesses = read_all(text, texts) catch Damage(damage) {
+      expect 1 <= damage.line <= text.lines().size
+      continue
+    }
+
     if witnesses.is_empty() { continue }  // The command refuses this too.
 
     read_back = witnesses.map(witness => witness.describe(texts.pair(witness.combination))).join("")
