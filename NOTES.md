@@ -42,8 +42,9 @@ None.
   that only one formula has.
 - An exponent may be written out at any length, but one whose arithmetic needs numbers of more than
   about a million bits is refused, since a tower of powers would use up all memory.
-- `replay` refuses a report that has no witness, or whose witness lacks one of the variables.
-  It reads the counters from each witness, and ignores one that neither formula has.
+- `replay` refuses a report that has no witness, or whose witness lacks one of the variables, or a
+  counter that an exponent needs. It reads the counters from each witness, and ignores one that
+  neither formula has.
 - `replay` also refuses a report, and names the line, if one with ` != ` isn't a result in a witness,
   or if one names a difference that no witness has a result for. A file counts as one report, so in
   two that were joined, either's witness will do.

@@ -1,11 +1,17 @@
 import random
 import scan
 import ./model
-import ./parser { parse }
+import ./parser { MissingCounter, parse }
 
 fn expect_problem(source: Str, problem: Problem) {
-  _ = parse(source) catch scan.ParseError(e) {
-    expect e.message == problem.message
+  _ = parse(source) catch e {
+    (message, lacks_counter) = match e {
+      scan.ParseError(error) => (error.message, false)
+      MissingCounter(missing) => (missing.error.message, true)
+    }
+
+    expect message == problem.message
+    expect lacks_counter == (problem is :not_constant)
     return
   }
 

@@ -1,5 +1,6 @@
 // Reads a formula by the shunting-yard method, which keeps waiting operators in a list.
 import big { Integer }
+import scan
 import ./counters { Counter }
 import ./exponents { Calculator, read_integer }
 import ./formula { Formula, max_short_digits }
@@ -37,6 +38,9 @@ type Parser {
   waiting: List<Waiting> = [],
   calculator: Calculator = Calculator(),
 }
+
+// An exponent depends on a variable. Unlike other mistakes, that may be the combination's fault.
+pub data MissingCounter { error: scan.ParseError }
 
 // Each counter is read as its value, in parentheses.
 pub fn parse(source: Str, combination: [Counter] = []) -> Formula {
@@ -234,7 +238,9 @@ fn Parser.emit_power(edit self, caret: Waiting) {
 
   exponent = @calculator.exponent(@formula, caret.operand_start) catch problem {
     values = if @combination.is_empty() { "" } else { " (at {counters.describe(@combination)})" }
-    fail @lexer.error_at(caret.offset, "{problem.message}{values}")
+    error = @lexer.error_at(caret.offset, "{problem.message}{values}")
+    if problem is :not_constant { fail MissingCounter { error } }
+    fail error
   }
 
   @formula.truncate(caret.operand_start)

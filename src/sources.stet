@@ -5,9 +5,9 @@ import scan
 import ./counters { Counter }
 import ./formula { Formula }
 import ./pair { Pair }
-import ./parser { parse, variables_and_counters }
+import ./parser { MissingCounter, parse, variables_and_counters }
 
-pub data Refusal { message: Text }
+pub data Refusal { message: Text, lacks_counter: Bool = false }
 
 pub data Source { name: Text, text: Text }
 
@@ -33,15 +33,22 @@ pub fn Sources.names(self, combination: [Counter]) -> Names {
 }
 
 fn Source.names(self, combination: [Counter]) -> List<Text> {
-  variables_and_counters(@body(), combination) catch e { fail @refusal(e) }
+  @read_with(body => variables_and_counters(body, combination))
 }
 
 fn Source.formula(self, combination: [Counter]) -> Formula {
-  parse(@body(), combination) catch e { fail @refusal(e) }
+  @read_with(body => parse(body, combination))
 }
 
-fn Source.body(self) -> Str { @text.trim_prefix("\u{feff}") }
+fn Source.read_with<T>(self, read: fn(Str) -> T fails scan.ParseError | MissingCounter) -> T {
+  read(@text.trim_prefix("\u{feff}")) catch e {
+    fail match e {
+      scan.ParseError(error) => Refusal { message: @describe(error) }
+      MissingCounter(missing) => Refusal { message: @describe(missing.error), lacks_counter: true }
+    }
+  }
+}
 
-fn Source.refusal(self, error: scan.ParseError) -> Refusal {
-  Refusal { message: "{@name}:{error.line}:{error.column}: {error.message}" }
+fn Source.describe(self, error: scan.ParseError) -> Text {
+  "{@name}:{error.line}:{error.column}: {error.message}"
 }

@@ -6,5 +6,6 @@ test "a refusal names the file" {
   at = [Counter { name: "n", value: 0 }]
   expect sources_of("x^n", "x^(1/n)").pair(at) fails Refusal {
     message: "b:1:2: this exponent divides by zero (at n = 0)",
+    lacks_counter: false,
   }
 }

@@ -28,6 +28,7 @@ test "the first bad exponent in either formula is refused before any trial"
     with Random = FakeRandom {} {
   expect finding("x^(1/(4 - n)*12)", "1 + x^(2/n)", "n=1..4") fails Refusal {
     message: "b:1:6: an exponent has to be a whole number (at n = 3)",
+    lacks_counter: false,
   }
 
   expect Random.below never called

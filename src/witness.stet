@@ -6,7 +6,7 @@ import ./evaluation { Point }
 import ./field { Modulus, Natural }
 import ./pair { Mismatch, Pair, Subject, mismatch_is_exact }
 import ./primes { is_probable_prime }
-import ./sources { Sources }
+import ./sources { Refusal, Sources }
 
 const heading = "Witness modulo the prime "
 
@@ -59,6 +59,7 @@ pub table Problem   | message: Str {
   unknown_part      | "the formulas don't both have this part"
   repeated_variable | "this variable already has a value"
   missing_variable  | "this witness lacks one of the formulas' variables"
+  missing_counter   | "this witness lacks a counter that an exponent needs"
   no_mismatch       | "this witness has no mismatch"
   stray_result      | "this result isn't in a witness, so check the heading and the indentation above it"
   missing_result    | "this difference has no witness with a result for it"
@@ -107,7 +108,9 @@ pub fn read_each(report: Str, sources: Sources, handle: fn(Witness, Pair)) {
     for_each_entry(lines, start, entry => witness.read_counter(entry))
     context = match take latest {
       some(same) if same.combination == witness.combination => same
-      else => Context(sources, witness.combination)
+      else => Context(sources, witness.combination) catch Refusal { lacks_counter: true, .. } {
+        fail Damage { line: start + 1, problem: :missing_counter }
+      }
     }
 
     for_each_entry(lines, start, entry => witness.read_entry(unicode.nfc(entry), context))
