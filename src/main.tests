@@ -520,3 +520,12 @@ test "a witness that lacks an exponent's counter is the report's fault" with sce
       == refused("report:4: this witness lacks a counter that an exponent needs")
   })
 }
+
+test "a comment can't swallow what looks like the next line" with scenarios {
+  with_formulas("x # note\u{2028}+y\n", "x\n", () => {
+    output = run_command("compare a b")
+    expect output.exit_code == 2 and output.stdout == ""
+    expect output.stderr.starts_with("formeq: a:1:9: unexpected character ")
+    expect output.stderr.ends_with(" (U+2028)\n")
+  })
+}
