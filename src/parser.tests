@@ -133,3 +133,25 @@ test "a false caret is refused at its place, wherever it stands outside a commen
     }
   }
 }
+
+// Besides CR and LF, Unicode says that a line has to end at these (UAX 14's classes BK and NL).
+const other_line_ends = "\u{b}\u{c}\u{85}\u{2028}\u{2029}"
+
+test "a comment hides no line end, and may hold any other character" {
+  var others = ""
+  for char in characters("Any") {
+    if char is '\r' | '\n' {
+      expect parse("x # é{char}+y") == parse("x + y")
+    } else if other_line_ends.chars.has(char) {
+      for (front, back) in [("", "\nx"), ("u ", "\n= x"), ("x # one\n ", "+y\n"), ("x ", "")] {
+        outside = problem("{front}   {char}{back}")
+        expect outside.contains("unexpected character")
+        expect problem("{front}# é{char}{back}") == outside
+      }
+    } else {
+      others.push_char(char)
+    }
+  }
+
+  expect parse("x #{others}+y") == parse("x")
+}
