@@ -123,7 +123,9 @@ combination, and then by point.
 - A file holds one expression, or a series of `name = expression`. The last is the formula, and the
   earlier ones are its named parts. Define a part before you use it. After a `;`, the formula needs
   no name.
-- Line breaks are ordinary space, and `#` starts a comment.
+- Line breaks are ordinary space, and `#` starts a comment. Only CR and LF break a line. A vertical
+  tab, a form feed, U+0085, U+2028 and U+2029 are refused, even in a comment, which may hold any
+  other character.
 - The operators are `+ - * /`, `^` or `**`, and parentheses. A product needs its `*`. `-x^2` is
   `-(x^2)`, and `x^2^3` is `x^8`.
 - Numbers may have any length, and decimals such as `0.1` and `6.02e23` are exact.

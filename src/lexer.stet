@@ -19,7 +19,11 @@ pub type Token =
 const spaces = ascii_set(" \t\r\n")
 const digits = ascii_set("0123456789")
 const name_bytes = ascii_set_where(c => c is 'a'..='z' | 'A'..='Z' | '0'..='9' | '_')
-const line_breaks = ascii_set("\r\n")
+
+// A comment stops at anything that an editor may show as a line break. Only CR and LF are spaces,
+// so the others are then refused like any stray character.
+const ascii_line_breaks = ascii_set("\r\n\u{b}\u{c}")
+const other_line_breaks = ["\u{85}", "\u{2028}", "\u{2029}"]
 
 // This looks like ^, but Unicode counts it as a letter.
 const false_caret: Char = '\u{2c6}'
@@ -85,11 +89,18 @@ fn Lexer.read_token(self) -> (Token, Size) {
 fn Lexer.skip_space(self, from: Size) -> Size {
   var at = @source.skip(from, spaces)
   while @source.get(at) == '#' {
-    length = @source[at..].find_in(line_breaks) else return @source.size
-    at = @source.skip(at + length, spaces)
+    at = @source.skip(at + first_line(@source[at..]).size, spaces)
   }
 
   at
+}
+
+fn first_line(text: Str) -> Str {
+  var line = text[..(text.find_in(ascii_line_breaks) else text.size)]
+  if line.is_ascii() { return line }
+
+  for line_break in other_line_breaks { line = line.cut_text(line_break).0 }
+  line
 }
 
 fn Lexer.has_digit_at(self, at: Size) -> Bool { @source.get(at) is some('0'..='9') }
