@@ -529,3 +529,58 @@ test "a comment can't swallow what looks like the next line" with scenarios {
     expect output.stderr.ends_with(" (U+2028)\n")
   })
 }
+
+test "a formula's name is compared with the other file's part of that name" with scenarios {
+  expected = """
+    Different.
+    Trials: 0 agreed, 1 differed, 0 discarded for dividing by zero
+    Bounds on the difference: degree 3, coefficient bits 10
+    Variables only in the second formula: fee
+
+    Named parts:
+      rate: probably equal (chance of error at most 2^-236)
+      value: different
+
+    {easy_heading}
+      r = 2
+      P = 3
+      fee = 4
+      formula: 85070591730234615865843651857942052864 != 14
+      part value: 85070591730234615865843651857942052864 != 18
+
+    """
+  second = "rate = r/12\nvalue = P/rate\nnet = value - fee\n"
+  with_formulas("rate = r/12\nvalue = P*rate\n", second, () => {
+    expect run_command("compare a b") == CommandResult { exit_code: 1, stdout: expected }
+    expect replay_of(expected) == CommandResult { stdout: "Witness 1 reproduces exactly.\n" }
+
+    // An older report has no result for that part.
+    older = expected.replace("value: different", "value: only in the second formula")
+    expect replay_of(older.cut_text("  part value").0)
+      == CommandResult { stdout: "Witness 1 reproduces exactly.\n" }
+  })
+}
+
+test "two such reports replay from one file, among other text" with scenarios {
+  report = """
+    Saved on Friday.
+    Different.
+    Variables only in the second formula: x\u{302}
+
+    Named parts:
+      value: different
+
+    {easy_heading}
+      P = 2
+      different = 3
+      x\u{302} = 4
+      formula: 6 != 56713727820156410577229101238628035239
+      part value: 6 != 56713727820156410577229101238628035243
+
+    """
+  first = "# P\u{2c6}1 is just P\nvalue = P*different\n"
+  with_formulas(first, "value = P/different\nnet = value - x\u{302}\n", () => {
+    expect replay_of("{report}\n{report}")
+      == CommandResult { stdout: "Witness 1 reproduces exactly.\nWitness 2 reproduces exactly.\n" }
+  })
+}
