@@ -1,10 +1,8 @@
 import random
 import ./comparison { compare }
-import ./counters { ranges_of }
 import ./model
-import ./report { report, sweep_report }
+import ./report { report, report_on }
 import ./sources { sources_of }
-import ./sweep { sweep }
 
 pub fn read_all(report: Str, sources: Sources) -> List<Witness> {
   var witnesses = List<Witness>()
@@ -122,12 +120,7 @@ fn random_report(edit rng: random.Rng) -> (Sources, Text) {
 
   last = names[rng.between(2, 5)]
   texts = sources_of("{first}{last} + 0*{names[6]}", "{second}{last}")
-  if not has_counter {
-    return (texts, report(texts.pair(), compare(texts.pair(), 1)))
-  }
-
-  ranges = ranges_of("{n}=1..2")
-  (texts, sweep_report(texts, ranges, texts.names(ranges.combination(0)), sweep(texts, ranges, 1)))
+  (texts, if has_counter { report_on(texts, "{n}=1..2") } else { report_on(texts, none) })
 }
 
 // For a line of an undamaged report that names a difference, returns how its result's line starts.
