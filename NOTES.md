@@ -17,6 +17,7 @@ None.
 10. `replay` exits with 0 only if it checked every result line in the report, and every difference
     that the report names has one.
 11. Every report with a witness that `compare` prints replays with exit code 0.
+12. A name that both files define is never said to be in only one of them.
 
 ## Other rules
 - The notation is the one in README.md.
@@ -37,6 +38,8 @@ None.
 - Each chance of error is for its own line of the report, and not for all of them together.
 - A name that's a part in one formula and a variable in the other is refused. The formulas' own
   names needn't match.
+- If a formula's own name is a named part in the other file, it's read as if it ended with `;` and
+  that name. Otherwise its own name isn't a part.
 - Names are compared, and printed, in Unicode's form NFC, so it doesn't matter how an accent is
   stored. A name can't start with a mark, or have an invisible character. The report lists variables
   that only one formula has.

@@ -122,7 +122,7 @@ combination, and then by point.
 
 - A file holds one expression, or a series of `name = expression`. The last is the formula, and the
   earlier ones are its named parts. Define a part before you use it. After a `;`, the formula needs
-  no name.
+  no name. If its name is a part in the other file, it's compared with that part too.
 - Line breaks are ordinary space, and `#` starts a comment. Only CR and LF break a line. A vertical
   tab, a form feed, U+0085, U+2028 and U+2029 are refused, even in a comment, which may hold any
   other character.

@@ -24,8 +24,22 @@ pub data Formula {
   steps: List<Step> = [],
   variables: List<Text> = [],
   parts: List<Text> = [],
+  name: Text? = none,             // The formula's own, which isn't a part.
   long_numbers: List<Text> = [],  // In decimal.
   long_exponents: List<Nat> = [],
+}
+
+pub spec fn Formula.defines(self, name: Text) -> Bool { @name == name or @parts.has(name) }
+
+// If the other formula has a part with this one's own name, that name becomes a part here too, just
+// as if the text had ended with `;` and the name.
+pub fn Formula.share_name_with(edit self, other: Formula) {
+  name = @name else return
+  if not other.parts.has(name) { return }
+
+  @steps.push(:part(u32(@parts.size)))
+  @parts.push(name)
+  @name = none
 }
 
 pub fn Formula.part_positions(self) -> Map<Text, Size> {

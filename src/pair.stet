@@ -101,6 +101,18 @@ pub spec fn Trial.is_exact(self, pair: Pair, point: Point) -> Bool {
 }
 
 pub fn Pair.new(take first: Formula, take second: Formula) -> Pair {
+  // A name that both formulas define is never a part of just one.
+  claim if succeeds {
+    every name: Text {
+      if (old first).defines(name) and (old second).defines(name) {
+        result.first.parts.has(name) == result.second.parts.has(name)
+      }
+    }
+  }
+
+  first.share_name_with(second)
+  second.share_name_with(first)
+
   var variables = Set.of(first.variables)
   variables.extend(second.variables)
   check_names(first, variables)

@@ -64,7 +64,10 @@ fn Parser.read_definitions(edit self) {
     @read_expression()
     if name is some(label) { @check_is_new(label, start) }
     if @lexer.token is :semicolon { @lexer.advance() }
-    if @lexer.token is :end { return }
+    if @lexer.token is :end {
+      @formula.name = name
+      return
+    }
 
     part_name =
       name else fail @lexer.error_at(start, "only the last expression can go without a name")

@@ -26,6 +26,7 @@ test "a formula becomes steps" {
     ],
     variables: ["x"],
     parts: ["u"],
+    name: "f",
     long_numbers: ["12345678901"],
   }
 }
@@ -42,7 +43,7 @@ test "operators group as they do in algebra" {
 }
 
 test "an expression runs on across lines" {
-  expect parse("u = a\n - b *\n c\nf = u;") == parse("u = a - b * c; u")
+  expect parse("u = a\n - b *\n c\nf = u;") == Formula { ..parse("u = a - b * c; u"), name: "f" }
 }
 
 test "nesting has no limit" {
@@ -78,7 +79,7 @@ test "a counter can't be a named part, but may share a name with the formula its
   at = [Counter { name: "n", value: 2 }]
   expect problem("u = 1; n = 3; x^n", at) == "1:8: n is a named part, so it can't be a counter"
   expect problem("n = n + 1", at) == "1:1: n is used before it's defined"
-  expect parse("n = x", at) == parse("x")
+  expect parse("n = x", at) == Formula { ..parse("x"), name: "n" }
 }
 
 test "a refused exponent comes with the counters' values, and other mistakes don't" {
