@@ -584,3 +584,10 @@ test "two such reports replay from one file, among other text" with scenarios {
       == CommandResult { stdout: "Witness 1 reproduces exactly.\nWitness 2 reproduces exactly.\n" }
   })
 }
+
+test "a refused --bits is told the true range" with scenarios {
+  with_formulas("x", "x", () => {
+    expect run_command("compare a b --bits " + each("-1", "99999999999"))
+      == refused("--bits must be from 1 to 4294967295 (see --help)")
+  })
+}
