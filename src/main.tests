@@ -591,3 +591,17 @@ test "a refused --bits is told the true range" with scenarios {
       == refused("--bits must be from 1 to 4294967295 (see --help)")
   })
 }
+
+test "--bits accepts just the range that it gives" (drawn: Int) with scenarios {
+  bits = each(drawn, 0, 1, 4294967295, 4294967296)
+
+  // A difference ends the run at once, however many bits are asked for.
+  with_formulas("1", "2", () => {
+    output = run_command("compare a b --bits {bits}")
+    if 1 <= bits <= 4294967295 {
+      expect output.exit_code == 1
+    } else {
+      expect output == refused("--bits must be from 1 to 4294967295 (see --help)")
+    }
+  })
+}
