@@ -588,7 +588,7 @@ test "two such reports replay from one file, among other text" with scenarios {
 test "a refused --bits is told the true range" with scenarios {
   with_formulas("x", "x", () => {
     expect run_command("compare a b --bits " + each("-1", "99999999999"))
-      == refused("--bits must be from 1 to 4294967295 (see --help)")
+      == refused("--bits: must be from 1 to 4294967295 (see --help)")
   })
 }
 
@@ -601,7 +601,7 @@ test "--bits accepts just the range that it gives" (drawn: Int) with scenarios {
     if 1 <= bits <= 4294967295 {
       expect output.exit_code == 1
     } else {
-      expect output == refused("--bits must be from 1 to 4294967295 (see --help)")
+      expect output == refused("--bits: must be from 1 to 4294967295 (see --help)")
     }
   })
 }

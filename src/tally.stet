@@ -3,7 +3,7 @@ import ./bounds { Extent, huge }
 import ./primes { composite_risk }
 
 // The user asks for a chance of error of at most 2^-bits.
-pub type ErrorBits = u32 where it >= 1, "has to be at least 1"
+pub type ErrorBits = Int where 1 <= it <= 4_294_967_295, "must be from 1 to 4294967295"
 
 // After this many trials in a row have been discarded, the pair is given up as undefined.
 pub const max_discards_in_a_row = 8
