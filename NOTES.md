@@ -48,9 +48,9 @@ None.
 - `replay` refuses a report that has no witness, or whose witness lacks one of the variables, or a
   counter that an exponent needs. It reads the counters from each witness, and ignores one that
   neither formula has.
-- `replay` also refuses a report, and names the line, if one with ` != ` isn't a result in a witness,
-  or if one names a difference that no witness has a result for. A file counts as one report, so in
-  two that were joined, either's witness will do.
+- `replay` also refuses a report if a line with ` != ` isn't a result in a witness, or if a line
+  names a difference that no witness has a result for. The message gives that line. A file counts as
+  one report, so in two that were joined, either's witness will do.
 - A line names a difference if, whatever its indentation, it starts with `Different.` or
   `Different, first at`, or is like `u: different`, with no word right after that. In the last case,
   it has to be listed under "Named parts:", or else name parts that the formulas have.

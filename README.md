@@ -30,7 +30,8 @@ demo/ has a formula, and a right and a wrong simplification of it.
 
 "Equal" means equal wherever both are defined, so `x/x` equals `1`. The chance of error is the
 chance that formulas which differ would be called probably equal. It's at most 2^-128, or 2^-N with
-`--bits N`. The bounds are on the numerator of the two formulas' difference.
+`--bits N`, for N from 1 to 4294967295. The bounds are on the numerator of the two formulas'
+difference.
 
 A difference comes with a witness: a prime, a value for each variable, and the two results modulo
 that prime. The formulas differ at those values in ordinary arithmetic too. `replay` checks the
@@ -166,6 +167,8 @@ Proved of the formulas, and of each pair of named parts, **provided that the mod
 Also proved:
 - The easy points have the modulus and the values that are described above, given the variables'
   order.
+- Once the files are read, a name that both define is a named part of both, or of neither. That the
+  report then compares the two, with their right values, is only tested.
 - Sums, products and powers modulo a 127-bit number are exact. Each inverse is checked on every
   call, by multiplying it back, and a wrong one stops the program.
 
@@ -206,6 +209,7 @@ Only tested:
 - That the bounds are small enough to be useful, and that parts which the formula doesn't use leave
   its bounds alone.
 - The exit codes, the report's numbers and wording, such as "not proven", and reading it back.
+  That includes `replay`'s finding every result line, and refusing a damaged report.
 
 ## Speed
 
