@@ -1,14 +1,21 @@
 # formeq
 
-Tells you whether two algebraic formulas are equal, without expanding them. It evaluates both at
-random points modulo random 127-bit primes, and reports either a witness that they differ, or
-probable equality with a bound on the chance of error. It also says which named parts agree.
+formeq is a command that tells you whether two algebraic formulas are equal. Use it when you've
+simplified a long formula by hand, and want to know whether it still means the same thing.
+
+It doesn't expand the formulas, so they can be huge. It evaluates both at random points, modulo
+random 127-bit primes. Then it either shows you a point where they differ, or says that they're
+probably equal, with a bound on the chance of error. It also says which of their named parts agree,
+which helps you to find a slip.
+
+## Comparing two formulas
+
+Build the command in the project's top folder, and run the examples below from there.
 
     stet build -o tmp/formeq
 
-## Comparing
-
-demo/ has a formula, and a right and a wrong simplification of it.
+Put each formula in a text file, and give the two files to `compare`. The folder demo/ has a
+formula, and a right and a wrong simplification of it. This compares it with the right one.
 
     $ cat demo/original.txt
     # The value of n payments, at the rate of two combined loans.
@@ -33,11 +40,9 @@ chance that formulas which differ would be called probably equal. It's at most 2
 `--bits N`, for N from 1 to 4294967295. The bounds are on the numerator of the two formulas'
 difference.
 
-A difference comes with a witness: a prime, a value for each variable, and the two results modulo
-that prime. The formulas differ at those values in ordinary arithmetic too. `replay` checks the
-witnesses in a saved report. It passes over your notes around them, but refuses a damaged report:
-one that has a line with ` != ` outside a witness, or names a difference that no witness has a
-result for.
+The wrong simplification is reported as different, with a *witness*: a prime, a value for each
+variable, and the two results modulo that prime. The formulas differ at those values in ordinary
+arithmetic too.
 
     $ tmp/formeq compare demo/original.txt demo/mistaken.txt | tee tmp/report.txt
     Different.
@@ -56,19 +61,37 @@ result for.
       formula: 54973056077226689199014384314707963949 != 98968566057945161336274685801622243051
       part growth: 148036852098672416882797179505587951205 != 13233068298469123446980295933456882672
 
-    $ tmp/formeq replay demo/original.txt demo/mistaken.txt tmp/report.txt
-    Witness 1 reproduces exactly.
+The exit code of `compare` follows the whole formulas alone, whatever their parts do.
 
 | Exit code | `compare` | `replay` |
 |-|-|-|
-| 0 | probably equal | every witness reproduces |
-| 1 | different | one doesn't |
-| 2 | bad input, or lost output | the same |
-| 3 | undecided | |
+| 0 | The formulas are probably equal. | Every witness reproduces. |
+| 1 | They're different. | A witness doesn't reproduce. |
+| 2 | The input is bad, or output was lost. | The input is bad, or output was lost. |
+| 3 | It's undecided. | |
 
-It's undecided if eight trials in a row divide by zero, or if no difference is found and the bounds
-reach about 2^122, beyond which these primes say nothing about the chance of error. The bounds don't
-see factors cancel, so a recurrence such as `z2 = (r*z1 + 1)/z1` gets there in about 120 steps.
+A comparison is undecided if eight trials in a row divide by zero. It's also undecided if no
+difference is found and the bounds reach about 2^122, beyond which these primes say nothing about
+the chance of error.
+
+The bounds don't see factors cancel, so a recurrence that divides by its own results can get there
+quickly. One as simple as `z2 = (r*z1 + 1)/z1` takes about 120 steps. But the variance of a Kalman
+filter, `z2 = z1 - z1*z1/(z1+R) + Q` against `z2 = z1*R/(z1+R) + Q`, is undecided from 61 steps. A
+filter with two states, in its usual form against Joseph's, is undecided from 27. Differences
+between longer recurrences are still found.
+
+## Checking a saved report
+
+`replay` works out the witnesses in a saved report again. This checks the one that was saved above.
+
+    $ tmp/formeq replay demo/original.txt demo/mistaken.txt tmp/report.txt
+    Witness 1 reproduces exactly.
+
+It passes over your notes around the witnesses, but refuses a damaged report: one that has a line
+with ` != ` outside a witness, or names a difference that no witness has a result for.
+
+Two reports that are joined in one file count as one. So a report that was cut off still passes if
+the other has results for its differences.
 
 ## Witnesses that you can check by hand
 
@@ -108,7 +131,9 @@ So a counter may stand in an exponent.
     $ tmp/formeq compare demo/payment.txt demo/payment_rewritten.txt --for n=0..360
     Undecided, first at n = 0 (divides by zero).
     Combinations: 360 probably equal, 0 different, 1 undecided
-    ...
+
+    Named parts:
+      g: only in the second formula
 
 Repeat the option for more counters, up to 100,000 combinations of their values. The first option's
 counter changes slowest. A range's ends have up to 18 digits, and may be negative.
@@ -137,20 +162,37 @@ combination, and then by point.
   `_`. Any name that isn't defined is a variable, even `pi`, `e` or `i`. There are no functions.
   The caret's look-alike `ˆ` (U+02C6) isn't taken for a letter, and is refused.
 
-Two kinds of slip are accepted without a word, so watch for them:
+Three kinds of slip are accepted without a word, so watch for them:
 - **Names that look alike are different names.** The micro sign µ isn't the Greek μ, and `xⁿ` is one
   name, not a power, so `xⁿ` and `x^n` are "different". The only hint is the report's list of
   variables that one formula lacks.
 - **Layout doesn't choose the formula.** A last line `-u`, with no name or `;` before it, continues
   the line above. And if both files end with `n = 3`, that's the formula, so the exit code is 0 even
   if an earlier `f` is reported as different.
+- **A second `=` starts a new definition.** `y = 2x = 4*z` is read as two definitions, the part
+  `y = 2` and the formula `x = 4*z`, so it's "probably equal" to `4*z`. The only hint is the line
+  `y: only in the first formula`.
 
 ## What's proved, and what's tested
+
+- **"Different" is proved right,** provided that the modulus is prime. Equal formulas are never
+  called different, and every difference has a true witness.
+- **The chance of error is only partly proved.** It's proved that the bounds are true, and that
+  "probably equal" comes only after enough trials have agreed. The step from there to a probability
+  is argued by hand.
+- **Reading and printing are only tested.** That covers reading the formulas, the options and a
+  saved report, as well as choosing which parts to pair, the report's wording and the exit codes.
+
+`stet prove` checks the proofs, and `stet test --scripts` runs the tests. The rest of this section
+has the fine points.
+
+### What's proved
 
 The proofs cover the work between reading the formulas and printing the report. They measure the
 code against exact fractions, which src/meaning.stet defines. They don't show that a run finishes.
 
-Proved of the formulas, and of each pair of named parts, **provided that the modulus is prime**:
+These are proved of the formulas, and of each pair of named parts, **provided that the modulus is
+prime**:
 - Each side is evaluated exactly, modulo the prime.
 - Two sides that are equal wherever both are defined are never called different.
 - Every difference that's reported has a witness, and every witness is true: both sides are defined
@@ -164,7 +206,7 @@ Proved of the formulas, and of each pair of named parts, **provided that the mod
   agree. The easy points don't count, nor does the trial that pairs renamed parts.
 - The verdict is "undecided" only after eight discarded trials, or if the bounds reach about 2^122.
 
-Also proved:
+These are proved too:
 - The easy points have the modulus and the values that are described above, given the variables'
   order.
 - Once the files are read, a name that both define is a named part of both, or of neither. That the
@@ -172,7 +214,16 @@ Also proved:
 - Sums, products and powers modulo a 127-bit number are exact. Each inverse is checked on every
   call, by multiplying it back, and a wrong one stops the program.
 
-**The chance of error is only partly proved.** These steps toward it are proved:
+With `--for`, what's proved of a comparison holds at each combination, and these are proved as well:
+- The formulas, or a pair of parts, are "probably equal" only if they were at every combination in
+  the ranges, each with enough agreements for the chance that you asked for.
+- Any other verdict is the one that was reached at the combination that it names.
+- A difference has a witness at that combination. If the modulus is prime, the witness is true
+  there, and is the first easy point that shows the difference there, if any does.
+
+### How far the chance of error is proved
+
+These steps toward it are proved:
 - With a prime modulus, a trial agrees only at a root of one polynomial, the numerator of the two
   sides' difference. That polynomial isn't zero if they differ at any point whose values are whole
   numbers from 0 to 2^127 - 1.
@@ -187,29 +238,23 @@ src/tally.stet, src/primes.stet and src/sweep.stet. The argument rests on the Sc
 the number of 127-bit primes, the 1-in-4 bound on a Miller-Rabin round, and the system's random
 numbers being uniform and independent.
 
-With `--for`, all of this holds of the comparison at each combination. Also proved:
-- The formulas, or a pair of parts, are "probably equal" only if they were at every combination in
-  the ranges, each with enough agreements for the chance that you asked for.
-- Any other verdict is the one that was reached at the combination that it names.
-- A difference has a witness at that combination. If the modulus is prime, the witness is true
-  there, and is the first easy point that shows the difference there, if any does.
+### What's only tested
 
-Only tested:
-- Reading the formulas and working out their exponents, against exact fractions, the tests' own and
-  Python's.
-- That a round of the prime test is Miller-Rabin's, and how random bits become a number or a prime.
-- Which parts are paired. Renamed parts are paired at a random point, so there's a tiny chance that
-  two unrelated ones are paired on one run, and get a witness that other runs lack.
-- That 2^127 - 1 is prime, as is well known.
-- The order of the variables and of the witnesses, that a difference has no second witness, and that
-  differences at the same easy point share one.
-- With `--for`: reading the ranges, putting the counters' values in place, the refusals and the
-  counts. Also that a difference outranks "undecided", that the combination named is the first, and
-  that no other has a witness.
-- That the bounds are small enough to be useful, and that parts which the formula doesn't use leave
-  its bounds alone.
-- The exit codes, the report's numbers and wording, such as "not proven", and reading it back.
-  That includes `replay`'s finding every result line, and refusing a damaged report.
+- Reading the formulas and working out their exponents are tested against exact fractions, both the
+  tests' own and Python's.
+- Tests check that a round of the prime test is Miller-Rabin's, and how random bits become a number
+  or a prime. They also check that 2^127 - 1 is prime, as is well known.
+- Which parts are paired is only tested. Renamed parts are paired at a random point, so there's a
+  tiny chance that two unrelated ones are paired on one run, and get a witness that other runs lack.
+- Tests check the order of the variables and of the witnesses, that a difference has no second
+  witness, and that differences at the same easy point share one.
+- With `--for`, tests cover reading the ranges, putting the counters' values in place, the refusals
+  and the counts. They also check that a difference outranks "undecided", that the combination named
+  is the first, and that no other has a witness.
+- Tests check that the bounds are small enough to be useful, and that parts which the formula
+  doesn't use leave its bounds alone.
+- The exit codes are only tested, as are the report's numbers and wording, such as "not proven". So
+  is reading a report back, which includes finding every result line and refusing a damaged report.
 
 ## Speed
 
