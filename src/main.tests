@@ -1,8 +1,20 @@
 // These tests run the real main on a simulated machine.
 import server/scenarios { CommandResult, run_command }
 
+const easy_heading = "Witness modulo the prime 170141183460469231731687303715884105727"
+
 fn with_formulas(first: Str, second: Str, scene: fn()) {
   scenarios.run(main, autostart: false, files: [("a", first), ("b", second)], scene)
+}
+
+fn replay_of(report: Str) -> CommandResult {
+  scenarios.write_file("report", report)
+  run_command("replay a b report")
+}
+
+fn reproduced(witness_count: Size) -> CommandResult {
+  lines = List.filled_by(witness_count, index => "Witness {index + 1} reproduces exactly.\n")
+  CommandResult { stdout: lines.join("") }
 }
 
 fn refused(message: Str) -> CommandResult {
@@ -84,7 +96,6 @@ test "bad input exits with 2" with scenarios {
   with_formulas("x", "x +\n(y", () => {
     expect run_command("compare a b") == refused("b:2:1: this ( is never closed")
     expect run_command("compare a c") == refused("\"c\": no such file or folder")
-    expect run_command("compare a a --bits 0").exit_code == 2
     expect run_command("compare a").exit_code == 2
   })
 }
@@ -98,16 +109,15 @@ test "a definition that's missing from one formula is refused" with scenarios {
 
 test "a saved report replays, until the mistake is mended" with scenarios {
   with_formulas("u = 1/x + 1/y; u^3", "u = 1/(x + y); u^3", () => {
-    scenarios.write_file("report", run_command("compare a b").stdout)
-    expect run_command("replay a b report")
-      == CommandResult { stdout: "Witness 1 reproduces exactly.\n" }
+    report = run_command("compare a b").stdout
+    expect replay_of(report) == reproduced(1)
 
     scenarios.write_file("b", "u = (x + y)/(x*y); u^3")
-    expect run_command("replay a b report")
+    expect replay_of(report)
       == CommandResult { exit_code: 1, stdout: "Witness 1 doesn't reproduce.\n" }
 
-    scenarios.write_file("report", "\nWitness modulo the prime 91\n")
-    expect run_command("replay a b report") == refused("report:2: expected a 127-bit prime")
+    expect replay_of("\nWitness modulo the prime 91\n")
+      == refused("report:2: expected a 127-bit prime")
     expect run_command("replay a b a") == refused("a has no witness")
   })
 }
@@ -132,34 +142,26 @@ test "a name may be in an alphabet that writes some of its letters as marks" wit
 }
 
 test "each witness replays at its own combination, or with none" with scenarios {
-  heading = "Witness modulo the prime {i128.max_value()}\n"
   values = "42535295865117307932921825928971026430 != 170141183460469231731687303715884105721"
-  first = "{heading}  for n = -2\n  x = 2\n  formula: {values}\n\n"
-  second = "{heading}  for n = 3\n  x = 5\n  part g: 125 != 15\n"
+  first = "{easy_heading}\n  for n = -2\n  x = 2\n  formula: {values}\n\n"
+  second = "{easy_heading}\n  for n = 3\n  x = 5\n  part g: 125 != 15\n"
   with_formulas("g = x^n\nf = g + n\n", "g = x*n\nf = g + n\n", () => {
-    scenarios.write_file("report", first + second)
-    expect run_command("replay a b report")
-      == CommandResult { stdout: "Witness 1 reproduces exactly.\nWitness 2 reproduces exactly.\n" }
+    expect replay_of(first + second) == reproduced(2)
 
-    scenarios.write_file("report", second + second.replace("n = 3", "n = 4"))
-    expect run_command("replay a b report") == CommandResult {
+    expect replay_of(second + second.replace("n = 3", "n = 4")) == CommandResult {
       exit_code: 1,
       stdout: "Witness 1 reproduces exactly.\nWitness 2 doesn't reproduce.\n",
     }
 
     scenarios.write_file("a", "g = x*x*x; g + n")
-    scenarios.write_file(
-      "report",
-      second + second.replace("for ", "") + second.replace("n =", "m ="),
-    )
-    expect run_command("replay a b report")
+    expect replay_of(second + second.replace("for ", "") + second.replace("n =", "m ="))
       == refused("report:9: this witness lacks one of the formulas' variables")
 
-    scenarios.write_file("report", second + second.replace("for ", ""))
-    expect run_command("replay a b report").exit_code == 0
+    with_and_without = second + second.replace("for ", "")
+    expect replay_of(with_and_without) == reproduced(2)
 
     scenarios.write_file("a", "g = x^(n/2); g")
-    expect run_command("replay a b report")
+    expect replay_of(with_and_without)
       == refused("a:1:6: an exponent has to be a whole number (at n = 3)")
   })
 }
@@ -224,16 +226,16 @@ test "a slip at one term is found, with a witness that replays" with scenarios {
     Different, first at n = 250.
     Combinations: 359 probably equal, 1 different, 0 undecided
 
-    Witness modulo the prime
+    {easy_heading}
+      for n = 250
+      x = 2
+      formula: 10633823966279326983230456482242756609 != 10633823966279326983230456482242756608
+
     """
   with_formulas("x^n + 0^((n-250)^2)\n", "x^n\n", () => {
-    output = run_command("compare a b --for n=1..360")
-    expect output.exit_code == 1 and output.stdout.starts_with(expected)
-    expect output.stdout.contains("\n  for n = 250\n  x = ")
-
-    scenarios.write_file("report", output.stdout)
-    expect run_command("replay a b report")
-      == CommandResult { stdout: "Witness 1 reproduces exactly.\n" }
+    expect run_command("compare a b --for n=1..360")
+      == CommandResult { exit_code: 1, stdout: expected }
+    expect replay_of(expected) == reproduced(1)
   })
 }
 
@@ -247,23 +249,21 @@ test "each difference has a witness at its own first combination, and no other" 
       u: different, first at t = -1, m = 1
       v: different, first at t = -2, m = 2
 
-    Witness modulo the prime
+    {easy_heading}
       for t = -2
       for m = 2
       formula: 2 != 4
       part v: 2 != 4
 
-    Witness modulo the prime
+    {easy_heading}
       for t = -1
       for m = 1
       part u: 1 != 2
 
     """
   with_formulas("u = -t; v = m; v", "u = 2; v = m^2; v", () => {
-    output = run_command("compare a b --for t=-2..-1 --for m=1..2")
-    lines = output.stdout.lines()
-      .map(line => if line.starts_with("Witness") { line.cut_last(' ').0 } else { line })
-    expect output.exit_code == 1 and lines == expected.lines()
+    expect run_command("compare a b --for t=-2..-1 --for m=1..2")
+      == CommandResult { exit_code: 1, stdout: expected }
   })
 }
 
@@ -299,8 +299,6 @@ test "bad ranges, counters and exponents are refused, with no report" with scena
     }
   })
 }
-
-const easy_heading = "Witness modulo the prime 170141183460469231731687303715884105727"
 
 test "a witness can be checked by hand" with scenarios {
   expected = """
@@ -370,9 +368,7 @@ test "each difference has the first easy point that shows it, and replays" with 
   with_formulas("g = x^2\nf = g+y\n", "g = 2*x\nf = g-y\n", () => {
     expect run_command("compare a b") == CommandResult { exit_code: 1, stdout: expected }
 
-    scenarios.write_file("report", expected)
-    expect run_command("replay a b report")
-      == CommandResult { stdout: "Witness 1 reproduces exactly.\nWitness 2 reproduces exactly.\n" }
+    expect replay_of(expected) == reproduced(2)
   })
 }
 
@@ -450,9 +446,7 @@ test "easy witnesses are ordered by combination, and don't number the counters" 
     expect run_command("compare a b --for n=1..5")
       == CommandResult { exit_code: 1, stdout: expected }
 
-    scenarios.write_file("report", expected)
-    expect run_command("replay a b report")
-      == CommandResult { stdout: "Witness 1 reproduces exactly.\nWitness 2 reproduces exactly.\n" }
+    expect replay_of(expected) == reproduced(2)
   })
 }
 
@@ -481,11 +475,6 @@ const two_witnesses = """
     part q: 3 != 9
 
   """
-
-fn replay_of(report: Str) -> CommandResult {
-  scenarios.write_file("report", report)
-  run_command("replay a b report")
-}
 
 fn with_two_witnesses(scene: fn()) {
   with_formulas("p = x+1\nq = (x-2)*x\nf = p+q\n", "p = x+2\nq = (x-2)*x*x\nf = p+q\n", scene)
@@ -552,12 +541,11 @@ test "a formula's name is compared with the other file's part of that name" with
   second = "rate = r/12\nvalue = P/rate\nnet = value - fee\n"
   with_formulas("rate = r/12\nvalue = P*rate\n", second, () => {
     expect run_command("compare a b") == CommandResult { exit_code: 1, stdout: expected }
-    expect replay_of(expected) == CommandResult { stdout: "Witness 1 reproduces exactly.\n" }
+    expect replay_of(expected) == reproduced(1)
 
     // An older report has no result for that part.
     older = expected.replace("value: different", "value: only in the second formula")
-    expect replay_of(older.cut_text("  part value").0)
-      == CommandResult { stdout: "Witness 1 reproduces exactly.\n" }
+    expect replay_of(older.cut_text("  part value").0) == reproduced(1)
   })
 }
 
@@ -580,20 +568,12 @@ test "two such reports replay from one file, among other text" with scenarios {
     """
   first = "# P\u{2c6}1 is just P\nvalue = P*different\n"
   with_formulas(first, "value = P/different\nnet = value - x\u{302}\n", () => {
-    expect replay_of("{report}\n{report}")
-      == CommandResult { stdout: "Witness 1 reproduces exactly.\nWitness 2 reproduces exactly.\n" }
-  })
-}
-
-test "a refused --bits is told the true range" with scenarios {
-  with_formulas("x", "x", () => {
-    expect run_command("compare a b --bits " + each("-1", "99999999999"))
-      == refused("--bits: must be from 1 to 4294967295 (see --help)")
+    expect replay_of("{report}\n{report}") == reproduced(2)
   })
 }
 
 test "--bits accepts just the range that it gives" (drawn: Int) with scenarios {
-  bits = each(drawn, 0, 1, 4294967295, 4294967296)
+  bits = each(drawn, -1, 0, 1, 4294967295, 4294967296, 99999999999)
 
   // A difference ends the run at once, however many bits are asked for.
   with_formulas("1", "2", () => {
