@@ -1,14 +1,9 @@
 import random
 import ./comparison { compare }
+import ./helpers { read_all, report_on }
 import ./model
-import ./report { report, report_on }
+import ./report { report }
 import ./sources { sources_of }
-
-pub fn read_all(report: Str, sources: Sources) -> List<Witness> {
-  var witnesses = List<Witness>()
-  read_each(report, sources, (witness, _) => witnesses.push(witness))
-  witnesses
-}
 
 test "a report's witnesses read back as they were" (seed: u64) {
   var rng = random.new(seed)

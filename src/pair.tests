@@ -1,17 +1,7 @@
 import clock { FakeRandom }
 import random
-import ./comparison { compare }
-import ./counters { ranges_of }
+import ./helpers { read_all, report_on }
 import ./sources { sources_of }
-import ./sweep { sweep }
-import ./witness { read_all }
-
-// The report that the command prints, with --for if there's a range.
-pub fn report_on(sources: Sources, range: Str?) -> Text {
-  option = range else return report(sources.pair(), compare(sources.pair(), 1))
-  ranges = ranges_of(option)
-  sweep_report(sources, ranges, sources.names(ranges.combination(0)), sweep(sources, ranges, 1))
-}
 
 // Returns the names that a file defines, the last of which is its formula's, and its text.
 fn random_definitions(edit rng: random.Rng) -> (List<Text>, Text) {
