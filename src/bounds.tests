@@ -115,7 +115,7 @@ test "the expanded difference is within its bounds" (seed: u64) {
   expect_within(expanded.numerator, extent_of(first.source(), second.source()))
 }
 
-test "so is a formula whose terms share the divisors of named parts" (seed: u64) {
+test "a formula whose terms share the divisors of named parts is within its bounds" (seed: u64) {
   var rng = random.new(seed), divisors = List<Terms>()
   (a, b) = (model.random_tree(edit rng, 2), model.random_tree(edit rng, 2))
   u = expand(:quotient(a, b), edit divisors)
@@ -131,7 +131,7 @@ fn expand_chain(chain: Chain, edit divisors: List<Terms>) -> List<Expanded> {
   parts.values()
 }
 
-test "so is each pair of parts, in chains that divide by their earlier parts" (seed: u64) {
+test "each pair of parts is within its bounds, in chains that divide by earlier parts" (seed: u64) {
   var rng = random.new(seed), divisors = List<Terms>()
   chains = [model.random_chain(edit rng, 5), model.random_chain(edit rng, 2)]
   measured = chains.map(chain => measure(parse(model.chain_source(chain))).parts)

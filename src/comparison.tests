@@ -129,7 +129,7 @@ test "every witness reproduces, also in exact fractions" (seed: u64) {
   }
 }
 
-test "so do the witnesses of named parts, and each part's verdict is right" (seed: u64) {
+test "the witnesses of named parts reproduce, and each part's verdict is right" (seed: u64) {
   var rng = random.new(seed)
   first = model.random_chain(edit rng, 4)
   var second = Map.of_pairs(first.map((name, tree) => (name, disguise(tree, edit rng))))

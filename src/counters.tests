@@ -17,7 +17,7 @@ test "combinations ascend, and the first counter changes slowest" {
   expect listed(ranges_of("t=-1..1;k=-5..-5;m=9..12")) == expected
 }
 
-test "the ends may have 18 digits" {
+test "a range's ends may have 18 digits" {
   (nines, next) = ("9".repeat(18), "9".repeat(17) + "8")
   expect listed(ranges_of("n={next}..{nines}")) == ["n = {next}", "n = {nines}"]
   expect listed(ranges_of("n=-{nines}..-{next}")) == ["n = -{nines}", "n = -{next}"]

@@ -23,7 +23,7 @@ test "values match exact fractions, and are missing just where those are" (seed:
   }
 }
 
-test "so do the values of parts that divide by earlier parts" (seed: u64) {
+test "the values of parts that divide by earlier parts match exact fractions" (seed: u64) {
   var rng = random.new(seed)
   chain = model.random_chain(edit rng, 6)
   (x, y) = (rng.below(4), rng.below(1 << 62))

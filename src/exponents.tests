@@ -53,7 +53,7 @@ test "a long chain of named parts is followed once, with no recursion" {
   expect parse(parts + "f = x^n20000").steps.last() == :power(20_000)
 }
 
-test "other exponents are refused" {
+test "an exponent that's variable, fractional, undefined or too large is refused" {
   expect_problem("2^x", :not_constant)
   expect_problem("n = x + 1; 2^n", :not_constant)
   expect_problem("x^(1/2)", :not_whole)

@@ -24,7 +24,7 @@ fn check_operations(modulus: Modulus, a: Natural, b: Natural) {
     == big.pow_mod(nat(a), long, nat(modulus))
 }
 
-test "operations match big integers at the edges of words and of the modulus" {
+test "modular operations match big integers at the edges of words and of the modulus" {
   for modulus in [modulus_floor + 1, modulus_floor + (1 << 64) - 1, i128.max_value()] {
     edges = [0, 1, 2, (1 << 64) - 1, 1 << 64, modulus / 2, modulus - 1, modulus, i128.max_value()]
     for a in edges {
@@ -33,7 +33,7 @@ test "operations match big integers at the edges of words and of the modulus" {
   }
 }
 
-test "operations match big integers on random numbers" (seed: u64) {
+test "modular operations match big integers on random numbers" (seed: u64) {
   var rng = random.new(seed)
   modulus = natural(rng.next(), rng.next()) | modulus_floor | 1
   check_operations(modulus, natural(rng.next(), rng.next()), natural(rng.next(), rng.next()))

@@ -46,7 +46,7 @@ test "a name may be in an alphabet that writes some of its letters as marks" wit
   })
 }
 
-test "a caret that isn't one is refused" with scenarios {
+test "the caret's look-alike U+02C6 is refused" with scenarios {
   with_formulas("a\u{2c6}-1 + b\u{2c6}-2\n", "a\u{2c6}-2 + b\u{2c6}-1\n", () => {
     expect run_command("compare a b") == refused("a:1:2: unexpected character \u{2c6} (U+02C6)")
   })
@@ -135,7 +135,8 @@ test "each witness replays at its own combination, or with none" with scenarios 
   })
 }
 
-test "two such reports replay from one file, among other text" with scenarios {
+test "two reports on a formula that shares a part's name replay from one file, among other text"
+    with scenarios {
   report = """
     Saved on Friday.
     Different.

@@ -1,6 +1,6 @@
 import big { Nat }
 
-test "it finds exactly the primes just above 2^126" {
+test "the prime test finds exactly the primes just above 2^126" {
   var offsets = List<Int>()
   for offset in 1..400 by 2 {
     if is_probable_prime(modulus_floor + offset) { offsets.push(offset) }
@@ -9,12 +9,12 @@ test "it finds exactly the primes just above 2^126" {
   expect offsets == [7, 99, 109, 187, 217, 337, 369, 393, 397]
 }
 
-test "it accepts the largest prime, and one that follows a high power of 2" {
+test "the prime test accepts the largest prime, and one that follows a high power of 2" {
   expect is_probable_prime(i128.max_value())
   expect is_probable_prime((i128(1075) << 116) + 1)
 }
 
-test "it refuses a Carmichael number, which fools Fermat's test" {
+test "the prime test refuses a Carmichael number, which fools Fermat's test" {
   k: i128 = 403_389_711_881
   expect not is_probable_prime((6 * k + 1) * (12 * k + 1) * (18 * k + 1))
 }
@@ -65,7 +65,7 @@ fn is_strong_probable_prime(modulus: Modulus, base: Natural) -> Bool {
   big.pow_mod(nat(base), nat(exponent), nat(modulus)) == nat(1)
 }
 
-test "a round follows the definition, on composite numbers that many bases mislead about" {
+test "a round is Miller-Rabin's, on composite numbers that many bases mislead about" {
   (p, k) = (i128(7_000_000_000_000_002_487), i128(403_389_711_881))
   modulus = each(p * (2 * p - 1), (6 * k + 1) * (12 * k + 1) * (18 * k + 1))
   var misleading = 0

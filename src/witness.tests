@@ -99,7 +99,7 @@ test "a negative result at an easy point is a remainder" with scenarios {
   })
 }
 
-test "so is a fraction, and an easy point needs no variables" with scenarios {
+test "a fraction at an easy point is a remainder, and the point needs no variables" with scenarios {
   expected = """
     Different.
     Trials: 0 agreed, 1 differed, 0 discarded for dividing by zero
