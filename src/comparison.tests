@@ -137,11 +137,7 @@ test "the witnesses of named parts reproduce, and each part's verdict is right" 
   pair = pair_of(model.chain_source(first), model.chain_source(second))
   at = Map.of(["x", "y"], name => ("{name}", Integer.from_int(rng.below(1 << 62))))
   (left, right) = (model.exact_parts(first, at), model.exact_parts(second, at))
-  truths = List.filled_by(4, index => match (left[index], right[index]) {
-    (some(a), some(b)) if a.top.mul(b.bottom) == b.top.mul(a.bottom) => "equal"
-    (some(_), some(_)) => "different"
-    else => "undefined"
-  })
+  truths = List.filled_by(4, index => model.truth(left[index], right[index]).name)
 
   // Generated random numbers favor roots and poles, which can hide a difference but not invent one.
   unlucky = compare(pair, 1)
@@ -251,8 +247,7 @@ test "each difference's one witness is its first easy point in exact fractions" 
       Map.of_pairs([("y", Integer.from_int(y)), ("x", Integer.from_int(y + 1))])
     (left, right) = (model.exact_parts(first, at), model.exact_parts(second, at))
     for index, subject in subjects {
-      (some(a), some(b)) = (left[index], right[index]) else continue
-      if a.top.mul(b.bottom) != b.top.mul(a.bottom) and not expected.has(subject) {
+      if model.truth(left[index], right[index]) is :different and not expected.has(subject) {
         expected[subject] = [y, y + 1]
       }
     }

@@ -3,8 +3,7 @@ import big { Nat }
 import random
 import sim
 import tasks
-
-fn nat(number: i128) -> Nat { big.Integer.from_i128(number).magnitude }
+import ./helpers { nat }
 
 fn reduced(number: Nat, modulus: Modulus) -> Nat? { number.div_rem(nat(modulus))?.remainder }
 

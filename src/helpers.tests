@@ -1,4 +1,5 @@
 // Helpers that the tests of several modules share. Those that run the command are in main.tests.
+import big { Nat }
 import ./comparison { compare }
 import ./counters { ranges_of }
 import ./report { report, sweep_report }
@@ -18,3 +19,5 @@ pub fn read_all(report: Str, sources: Sources) -> List<Witness> {
   read_each(report, sources, (witness, _) => witnesses.push(witness))
   witnesses
 }
+
+pub fn nat(number: i128) -> Nat { big.Integer.from_i128(number).magnitude }

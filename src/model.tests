@@ -72,6 +72,14 @@ pub fn Ratio.is_congruent(self, number: i128, prime: i128) -> Bool {
   gap.div_rem_floor(Integer.from_i128(prime)) is some(division) and division.remainder.is_zero()
 }
 
+pub type Truth = equal | different | undefined
+
+// Compares two exact values, where none stands for a division by zero.
+pub fn truth(first: Ratio?, second: Ratio?) -> Truth {
+  (some(a), some(b)) = (first, second) else return :undefined
+  if a.top.mul(b.bottom) == b.top.mul(a.bottom) { :equal } else { :different }
+}
+
 // Returns none after a division by zero.
 pub fn Tree.exact_value(self, at: Map<Text, Integer>) -> Ratio? { @value_given(as_ratios(at)) }
 

@@ -1,4 +1,5 @@
 import big { Nat }
+import ./helpers { nat }
 
 test "the prime test finds exactly the primes just above 2^126" {
   var offsets = List<Int>()
@@ -23,7 +24,7 @@ test "random primes differ, and pass Fermat's test on big integers" {
   var seen = Set<i128>()
   for _ in 0..20 {
     prime = random_prime()
-    wide = big.Integer.from_i128(prime).magnitude
+    wide = nat(prime)
     expect big.pow_mod(Nat.from_u64(3), wide, wide) == Nat.from_u64(3)
     seen.add(prime)
   }
@@ -51,8 +52,6 @@ test "every bit of a random prime varies, except the first and the last" {
     expect 0 < drawn.count(prime => ((prime >> bit) & 1) == 1) < drawn.size
   }
 }
-
-fn nat(number: i128) -> Nat { big.Integer.from_i128(number).magnitude }
 
 // The textbook definition, which at most a quarter of a composite number's bases meet.
 fn is_strong_probable_prime(modulus: Modulus, base: Natural) -> Bool {

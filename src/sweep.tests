@@ -2,7 +2,7 @@ import big { Integer }
 import clock { FakeRandom }
 import random
 import ./counters { ranges_of }
-import ./model { Ratio, Tree }
+import ./model { Tree, Truth }
 import ./sources { Refusal, sources_of }
 
 fn finding(first: Str, second: Str, ranges: Str) -> (Verdict, Text)? {
@@ -34,12 +34,10 @@ test "the first bad exponent in either formula is refused before any trial"
   expect Random.below never called
 }
 
-fn exact_verdict(first: Ratio?, second: Ratio?) -> Verdict {
-  match (first, second) {
-    (some(a), some(b)) if a.top.mul(b.bottom) == b.top.mul(a.bottom) => :probably_equal(1)
-    (some(_), some(_)) => :different
-    else => :undefined
-  }
+table verdict_for(truth: Truth) -> Verdict {
+  :equal     => :probably_equal(1)
+  :different => :different
+  :undefined => :undefined
 }
 
 // Adds a term that's 0 at most combinations, but may be 1 or divide by zero at some.
@@ -65,7 +63,9 @@ test "verdicts, counts and witnesses match exact fractions at each combination" 
         Map.of_pairs([("x", x), ("y", Integer.from_int(y)), ("n", Integer.from_int(n))])
       (left, right) = (model.exact_parts(first, at), model.exact_parts(second, at))
       combinations.push("y = {y}, n = {n}")
-      for index in 0..3 { truths[index].push(exact_verdict(left[index], right[index])) }
+      for index in 0..3 {
+        truths[index].push(verdict_for(model.truth(left[index], right[index])))
+      }
     }
   }
 

@@ -8,8 +8,9 @@ import re
 import subprocess
 import sys
 import time
-from fractions import Fraction
 from pathlib import Path
+
+from exact import exact_value
 
 rng = random.Random(1)
 
@@ -29,14 +30,6 @@ def expression(depth):
         return rng.choice(["x", "m", "n", "1", "2", "(n - 1)", "(m + n)"])
     power = rng.choice(["", "", "^n", "^-m", "^(m*n)", "^(n*(n + 1)/2)"])
     return f"({expression(depth - 1)} {rng.choice('+-*/')} {expression(depth - 1)}){power}"
-
-
-def exact_value(formula, point):
-    code = re.sub(r"\d+", r"Fraction(\g<0>)", formula).replace("^", "**")
-    try:
-        return eval(code, {"Fraction": Fraction}, {k: Fraction(v) for k, v in point.items()})
-    except ZeroDivisionError:
-        return None
 
 
 def exact_verdict(formulas, point):

@@ -8,6 +8,8 @@ import subprocess
 from fractions import Fraction
 from pathlib import Path
 
+from exact import exact_value
+
 rng = random.Random(1)
 easy_prime = 2**127 - 1
 
@@ -27,14 +29,6 @@ def expression(depth):
     for _ in range(rng.randrange(4)):
         text += f" {rng.choice('+-*/')} {operand(depth)}"
     return text
-
-
-def exact_value(formula, point):
-    code = re.sub(r"[\d.]+(e-\d+)?", r"Fraction('\g<0>')", formula).replace("^", "**")
-    try:
-        return eval(code, {"Fraction": Fraction}, point)
-    except ZeroDivisionError:
-        return None
 
 
 def first_easy_point(formulas):
