@@ -93,6 +93,12 @@ test "bad ranges, counters and exponents are refused, with no report" with scena
   })
 }
 
+test "a counter that's in neither formula is refused before a missing definition" with scenarios {
+  with_formulas("u * u", "u = x + 1; u^2", () => {
+    expect run_command("compare a b --for n=1..2") == refused("the counter n is in neither formula")
+  })
+}
+
 // Replaying a report.
 
 test "a saved report replays, until the mistake is mended" with scenarios {
@@ -159,6 +165,46 @@ test "two reports on a formula that shares a part's name replay from one file, a
   })
 }
 
+test "a report with Windows line ends may have a note between its witnesses" with scenarios {
+  report = """
+    Different.
+
+    Named parts:
+      g: different
+
+    {easy_heading}
+      x = 2
+      y = 3
+      formula: 7 != 1
+    Result: different
+    {easy_heading}
+      x = 3
+      y = 4
+      part g: 9 != 7
+
+    """
+  with_formulas("g = x^2\nf = g+y\n", "g = 2*x\nf = g-y\n", () => {
+    expect replay_of(report.replace("\n", "\r\n")) == CommandResult {
+      exit_code: 1,
+      stdout: "Witness 1 reproduces exactly.\nWitness 2 doesn't reproduce.\n",
+    }
+  })
+}
+
+test "a report of probable equality has no witness to replay" with scenarios {
+  with_formulas("x\n", "x\n", () => {
+    expect replay_of("Probably equal, but not proven: the chance of error is at most 2^-242.\n")
+      == refused("report has no witness")
+  })
+}
+
+test "an exponent that's refused at a witness's counters is the formula's fault" with scenarios {
+  with_formulas("x^(n/2)\n", "x*n\n", () => {
+    expect replay_of("{easy_heading}\n  for n = 3\n  x = 5\n  formula: 125 != 15\n")
+      == refused("a:1:2: an exponent has to be a whole number (at n = 3)")
+  })
+}
+
 test "a witness that lacks an exponent's counter is the report's fault" with scenarios {
   with_formulas("x^n\n", "x^n+1\n", () => {
     report = run_command("compare a b --for n=1..2").stdout
@@ -210,5 +256,12 @@ test "a report that's cut off is refused" with scenarios {
       expect replay_of(two_witnesses.lines()[..line_count].join("\n"))
         == refused("report:{named_at}: this difference has no witness with a result for it")
     }
+  })
+}
+
+test "a report that's cut off passes if it's joined to one with its results" with scenarios {
+  with_two_witnesses(() => {
+    cut_off = two_witnesses.lines()[..12].join("\n")
+    expect replay_of("{cut_off}\n{two_witnesses}") == reproduced(3)
   })
 }

@@ -44,6 +44,19 @@ test "formulas that always divide by zero are undecided" with scenarios {
   })
 }
 
+test "an undecided report still lists the variables that one formula lacks" with scenarios {
+  expected = """
+    Undecided: 8 trials in a row divided by zero.
+    Trials: 0 agreed, 0 differed, 8 discarded for dividing by zero
+    Bounds on the difference: degree 2, coefficient bits 2
+    Variables only in the first formula: y
+
+    """
+  with_formulas("x/(y-y)\n", "x\n", () => {
+    expect run_command("compare a b") == CommandResult { exit_code: 3, stdout: expected }
+  })
+}
+
 test "formulas that are too large for a bound are undecided" with scenarios {
   expected = """
     Undecided: the formulas are too large to bound the chance of error.
@@ -86,6 +99,47 @@ test "a part's line has its own verdict and chance of error" with scenarios {
       output = run_command(command)
       expect output.exit_code == 0 and output.stdout.ends_with(expected)
     }
+  })
+}
+
+test "the formulas and each of their parts are undecided for their own reasons" with scenarios {
+  expected = """
+    Undecided: the formulas are too large to bound the chance of error.
+    Trials: 8 agreed, 0 differed, 0 discarded for dividing by zero
+    Bounds on the difference: degree too large, coefficient bits 1
+
+    Named parts:
+      u: undecided (too large)
+      v: undecided (divides by zero)
+
+    """
+  with_formulas("u = x^10^40; v = 1/0; u*x\n", "u = x*x^(10^40-1); v = 1; x*u\n", () => {
+    expect run_command("compare a b") == CommandResult { exit_code: 3, stdout: expected }
+  })
+}
+
+test "an unused part and its variable are listed, from a file saved on Windows" with scenarios {
+  expected = """
+    Probably equal, but not proven: the chance of error is at most 2^-232.
+    Trials: 2 agreed, 0 differed, 0 discarded for dividing by zero
+    Bounds on the difference: degree 2, coefficient bits 33
+    Variables only in the first formula: x
+
+    Named parts:
+      base and step: probably equal (chance of error at most 2^-234)
+      spare: only in the first formula
+
+    """
+  first = "\u{feff}# Quarterly\r\nbase = 1 + 0.25*r\r\nspare = -x^2\r\nf = base**2\r\n"
+  with_formulas(first, "step = (4 + r)/4; step*step\n", () => {
+    expect run_command("compare a b") == CommandResult { stdout: expected }
+  })
+}
+
+test "a second = on a line starts a definition, so what's before it is a part" with scenarios {
+  with_formulas("y = 2x = 4*z", "4*z", () => {
+    output = run_command("compare a b")
+    expect output.exit_code == 0 and output.stdout.ends_with("\n  y: only in the first formula\n")
   })
 }
 
@@ -234,6 +288,32 @@ test "each difference has a witness at its own first combination, and no other" 
   })
 }
 
+test "a part may first differ at a later combination than the formulas" with scenarios {
+  expected = """
+    Different, first at n = 1.
+    Combinations: 0 probably equal, 3 different, 0 undecided
+
+    Named parts:
+      u: probably equal (chance of error at most 2^-128)
+      v: different, first at n = 2
+
+    {easy_heading}
+      for n = 1
+      x = 2
+      formula: 3 != 2
+
+    {easy_heading}
+      for n = 2
+      x = 2
+      part v: 5 != 6
+
+    """
+  with_formulas("u = x^n\nv = u + 1\n", "v = x^n + n\nu = v - n\n", () => {
+    expect run_command("compare a b --for n=1..3")
+      == CommandResult { exit_code: 1, stdout: expected }
+  })
+}
+
 test "a sweep names what's too large, and the counters that one formula lacks" with scenarios {
   expected = """
     Undecided, first at n = 2, k = 5 (too large).
@@ -248,5 +328,9 @@ test "a sweep names what's too large, and the counters that one formula lacks" w
   with_formulas("u = x + 0*y^10^(20*n); u + 0*z", "u = x; u*1^k", () => {
     expect run_command("compare a b --for n=1..3 --for k=5..5")
       == CommandResult { exit_code: 3, stdout: expected }
+
+    scenarios.write_file("a", "u = x + 0*y^10^(20*n); u\n")
+    expect run_command("compare a b --for n=1..3 --for k=5..5")
+      == CommandResult { exit_code: 3, stdout: expected.replace("y, n, z", "y, n") }
   })
 }
