@@ -11,7 +11,7 @@ pub proof fn exact_multiple(m: Int, number: Int, count: Int) {
 }
 
 // Most congruences follow from others by adding up multiples of them.
-pub proof fn combination(m: Int, total: Int, a: Int, x: Int, b: Int, y: Int) {
+pub proof fn sum_of_multiples(m: Int, total: Int, a: Int, x: Int, b: Int, y: Int) {
   require divides(m, a), divides(m, b), total == a * x + b * y
   claim divides(m, total)
 }
@@ -76,8 +76,8 @@ pub proof fn substitute_ratio(p: Int, a: Int, b: Int, c: Int, d: Int, x: Int, y:
   (first, second) = (a * y - x * b, c * y - x * d)
   prime_divides_product(p, first, d)
   prime_divides_product(p, second, b)
-  if divides(p, first) { combination(p, second * b, first, d, a * d - c * b, -y) }
-  if divides(p, second) { combination(p, first * d, second, b, a * d - c * b, y) }
+  if divides(p, first) { sum_of_multiples(p, second * b, first, d, a * d - c * b, -y) }
+  if divides(p, second) { sum_of_multiples(p, first * d, second, b, a * d - c * b, y) }
   symmetric(p, a * y, x * b)
 }
 

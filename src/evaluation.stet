@@ -1,7 +1,7 @@
 // Evaluates a formula at one point, modulo a prime.
 import ./divisibility {
-  combination, congruent_ratio, divides, is_prime, power_of_one, prime_divides_product, ratio_power,
-  same_ratio, scaled_multiple, small_multiple, substitute_ratio,
+  sum_of_multiples, congruent_ratio, divides, is_prime, power_of_one, prime_divides_product,
+  ratio_power, same_ratio, scaled_multiple, small_multiple, substitute_ratio,
 }
 import ./field {
   Field, Modulus, Natural, Residue, constants, equal_residues, own_value, product_of, sum_of, zero,

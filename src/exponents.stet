@@ -13,10 +13,10 @@ pub table Problem | message: Str {
 }
 
 // A fraction in its lowest terms.
-type Fraction { numerator: Integer, denominator: Nat = Nat.from_u64(1) }
+type Rational { numerator: Integer, denominator: Nat = Nat.from_u64(1) }
 
 // A named part is only worked out if an exponent uses it, and then only once.
-pub type Calculator { part_starts: List<Size>, known_parts: Map<u32, Fraction> }
+pub type Calculator { part_starts: List<Size>, known_parts: Map<u32, Rational> }
 
 pub fn Calculator.new() -> Calculator { Calculator { part_starts: [0], known_parts: Map() } }
 
@@ -55,12 +55,12 @@ fn parts_in(steps: [Step]) -> List<u32> {
   steps.filter_map(step => if step is :part(index) { some(index) } else { none })
 }
 
-fn Calculator.calculate(self, formula: Formula, steps: [Step]) -> Fraction {
-  var stack = List<Fraction>()
+fn Calculator.calculate(self, formula: Formula, steps: [Step]) -> Rational {
+  var stack = List<Rational>()
   for step in steps {
     value = match step {
-      :number(number) => Fraction { numerator: Integer.from_int(number) }
-      :long_number(index) => Fraction { numerator: read_integer(formula.long_numbers[index]) }
+      :number(number) => Rational { numerator: Integer.from_int(number) }
+      :long_number(index) => Rational { numerator: read_integer(formula.long_numbers[index]) }
       :variable(_) => fail Problem.not_constant
       :part(index) => @known_parts[index]
       :negate => negate(pop_operand(edit stack))
@@ -81,33 +81,33 @@ pub fn read_integer(digits: Str) -> Integer {
   Integer.parse_decimal(digits, digits.size) else panic("the lexer found digits")
 }
 
-fn negate(a: Fraction) -> Fraction { Fraction { ..a, numerator: a.numerator.neg() } }
+fn negate(a: Rational) -> Rational { Rational { ..a, numerator: a.numerator.neg() } }
 
-fn reciprocal(a: Fraction) -> Fraction {
+fn reciprocal(a: Rational) -> Rational {
   if a.numerator.is_zero() { fail Problem.undefined }
-  Fraction {
+  Rational {
     numerator: Integer.from_sign_and_magnitude(a.numerator.negative, a.denominator),
     denominator: a.numerator.magnitude,
   }
 }
 
-fn add(a: Fraction, b: Fraction) -> Fraction {
+fn add(a: Rational, b: Rational) -> Rational {
   left = a.numerator.mul(b.denominator.to_integer())
   right = b.numerator.mul(a.denominator.to_integer())
   lowest_terms(left.add(right), a.denominator.mul(b.denominator))
 }
 
-fn multiply(a: Fraction, b: Fraction) -> Fraction {
+fn multiply(a: Rational, b: Rational) -> Rational {
   lowest_terms(a.numerator.mul(b.numerator), a.denominator.mul(b.denominator))
 }
 
-fn lowest_terms(numerator: Integer, denominator: Nat) -> Fraction {
+fn lowest_terms(numerator: Integer, denominator: Nat) -> Rational {
   if max(numerator.magnitude.bit_length(), denominator.bit_length()) > max_bits {
     fail Problem.too_large
   }
 
   common = numerator.magnitude.gcd(denominator)
-  Fraction {
+  Rational {
     numerator: Integer.from_sign_and_magnitude(
       numerator.negative,
       quotient(numerator.magnitude, common),
@@ -120,10 +120,10 @@ fn quotient(number: Nat, factor: Nat) -> Nat {
   number.div_rem(factor)?.quotient else panic("a denominator's factor isn't zero")
 }
 
-fn power(base: Fraction, exponent: Nat) -> Fraction {
+fn power(base: Rational, exponent: Nat) -> Rational {
   is_negative = base.numerator.negative and exponent.is_odd()
   magnitude = natural_power(base.numerator.magnitude, exponent)
-  Fraction {
+  Rational {
     numerator: Integer.from_sign_and_magnitude(is_negative, magnitude),
     denominator: natural_power(base.denominator, exponent),
   }

@@ -3,7 +3,7 @@ import big { limbs_value }
 import u128 { U128, mul_wide }
 import big/limbs
 import ./divisibility {
-  combination, congruent_products, divides, exact_multiple, scaled_multiple, small_multiple,
+  sum_of_multiples, congruent_products, divides, exact_multiple, scaled_multiple, small_multiple,
   transitive,
 }
 

@@ -48,26 +48,26 @@ pub fn Tree.source(self) -> Text {
   }
 }
 
-pub data Ratio { top: Integer, bottom: Integer = Integer.from_int(1) }
+pub data ExactValue { top: Integer, bottom: Integer = Integer.from_int(1) }
 
-fn Ratio.negated(self) -> Ratio { Ratio { top: @top.neg(), bottom: @bottom } }
+fn ExactValue.negated(self) -> ExactValue { ExactValue { top: @top.neg(), bottom: @bottom } }
 
-fn Ratio.plus(self, other: Ratio) -> Ratio {
-  Ratio {
+fn ExactValue.plus(self, other: ExactValue) -> ExactValue {
+  ExactValue {
     top: @top.mul(other.bottom).add(other.top.mul(@bottom)),
     bottom: @bottom.mul(other.bottom),
   }
 }
 
-fn Ratio.times(self, other: Ratio) -> Ratio {
-  Ratio { top: @top.mul(other.top), bottom: @bottom.mul(other.bottom) }
+fn ExactValue.times(self, other: ExactValue) -> ExactValue {
+  ExactValue { top: @top.mul(other.top), bottom: @bottom.mul(other.bottom) }
 }
 
-fn Ratio.flipped(self) -> Ratio? {
-  if @top.is_zero() { none } else { Ratio { top: @bottom, bottom: @top } }
+fn ExactValue.flipped(self) -> ExactValue? {
+  if @top.is_zero() { none } else { ExactValue { top: @bottom, bottom: @top } }
 }
 
-pub fn Ratio.is_congruent(self, number: i128, prime: i128) -> Bool {
+pub fn ExactValue.is_congruent(self, number: i128, prime: i128) -> Bool {
   gap = @bottom.mul(Integer.from_i128(number)).sub(@top)
   gap.div_rem_floor(Integer.from_i128(prime)) is some(division) and division.remainder.is_zero()
 }
@@ -75,21 +75,23 @@ pub fn Ratio.is_congruent(self, number: i128, prime: i128) -> Bool {
 pub type Truth = equal | different | undefined
 
 // Compares two exact values, where none stands for a division by zero.
-pub fn truth(first: Ratio?, second: Ratio?) -> Truth {
+pub fn truth(first: ExactValue?, second: ExactValue?) -> Truth {
   (some(a), some(b)) = (first, second) else return :undefined
   if a.top.mul(b.bottom) == b.top.mul(a.bottom) { :equal } else { :different }
 }
 
 // Returns none after a division by zero.
-pub fn Tree.exact_value(self, at: Map<Text, Integer>) -> Ratio? { @value_given(as_ratios(at)) }
-
-fn as_ratios(at: Map<Text, Integer>) -> Map<Text, Ratio?> {
-  Map.of_pairs(at.map((name, top) => (name, some(Ratio { top }))))
+pub fn Tree.exact_value(self, at: Map<Text, Integer>) -> ExactValue? {
+  @value_given(as_exact_values(at))
 }
 
-fn Tree.value_given(self, known: Map<Text, Ratio?>) -> Ratio? {
+fn as_exact_values(at: Map<Text, Integer>) -> Map<Text, ExactValue?> {
+  Map.of_pairs(at.map((name, top) => (name, some(ExactValue { top }))))
+}
+
+fn Tree.value_given(self, known: Map<Text, ExactValue?>) -> ExactValue? {
   match self {
-    :number(number) => Ratio { top: number }
+    :number(number) => ExactValue { top: number }
     :variable(name) => known[name]
     :negation(a) => (try a.value_given(known)).negated()
     :sum(a, b) => (try a.value_given(known)).plus(try b.value_given(known))
@@ -98,7 +100,7 @@ fn Tree.value_given(self, known: Map<Text, Ratio?>) -> Ratio? {
     :quotient(a, b) => (try a.value_given(known)).times(try (try b.value_given(known)).flipped())
     :power(a, exponent) => {
       base = try a.value_given(known)
-      var product = Ratio { top: Integer.from_int(1) }
+      var product = ExactValue { top: Integer.from_int(1) }
       for _ in 0..exponent.abs() { product = product.times(base) }
       if exponent < 0 { product.flipped() } else { product }
     }
@@ -134,8 +136,8 @@ pub fn chain_source(chain: Chain) -> Text {
   chain.map((name, tree) => "{name} = {tree.source()}; ").join("") + "u{chain.size - 1}"
 }
 
-pub fn exact_parts(chain: Chain, at: Map<Text, Integer>) -> List<Ratio?> {
-  var known = as_ratios(at)
+pub fn exact_parts(chain: Chain, at: Map<Text, Integer>) -> List<ExactValue?> {
+  var known = as_exact_values(at)
   for name, tree in chain { known[name] = tree.value_given(known) }
   chain.map((name, _) => known[name])
 }

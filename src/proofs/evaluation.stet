@@ -62,7 +62,7 @@ pub proof fn add_is_exact(field: Field, left: Value?, x: Fraction, right: Value?
     (x_gap, y_gap) = (n * x.bottom - x.top * d, m * y.bottom - y.top * e)
     if a.denominator == b.denominator {
       own_value(field, a.denominator)
-      combination(p, (n + m) * z.bottom - z.top * d, x_gap, y.bottom, y_gap, x.bottom)
+      sum_of_multiples(p, (n + m) * z.bottom - z.top * d, x_gap, y.bottom, y_gap, x.bottom)
       by_ratio(field, sum, n + m, d, z)
     } else {
       scale_is_exact(field, a.numerator, b.denominator)
@@ -72,7 +72,7 @@ pub proof fn add_is_exact(field: Field, left: Value?, x: Fraction, right: Value?
       sum_of(field, first, n * e, scale(field, b.numerator, a.denominator), m * d)
       prime_divides_product(p, d, e)
       gap = (n * e + m * d) * z.bottom - z.top * (d * e)
-      combination(p, gap, x_gap, e * y.bottom, y_gap, d * x.bottom)
+      sum_of_multiples(p, gap, x_gap, e * y.bottom, y_gap, d * x.bottom)
       by_ratio(field, sum, n * e + m * d, d * e, z)
     }
   }
@@ -96,7 +96,7 @@ pub proof fn multiply_is_exact(
     (x_gap, y_gap) = (n * x.bottom - x.top * d, m * y.bottom - y.top * e)
     scale_is_exact(field, a.denominator, b.denominator)
     prime_divides_product(p, d, e)
-    combination(p, n * m * z.bottom - z.top * (d * e), x_gap, m * y.bottom, y_gap, x.top * d)
+    sum_of_multiples(p, n * m * z.bottom - z.top * (d * e), x_gap, m * y.bottom, y_gap, x.top * d)
     by_ratio(field, product, n * m, d * e, z)
   }
 }

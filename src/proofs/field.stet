@@ -32,7 +32,7 @@ proof fn scaled_form(field: Field, a: Residue, number: Int) {
   plain = field.value(a) - number
   stored = a.scaled - number * (1 << 128)
   if divides(m, plain) {
-    combination(m, stored, plain, 1 << 128, unscale * (1 << 128) - 1, -a.scaled)
+    sum_of_multiples(m, stored, plain, 1 << 128, unscale * (1 << 128) - 1, -a.scaled)
   }
 }
 
@@ -58,7 +58,14 @@ pub proof fn equal_residues(field: Field, a: Residue, x: Int, b: Residue, y: Int
     transitive(m, field.value(a), x, y)
     scaled_form(field, a, y)
     scaled_form(field, b, y)
-    combination(m, a.scaled - b.scaled, a.scaled - y * (1 << 128), 1, b.scaled - y * (1 << 128), -1)
+    sum_of_multiples(
+      m,
+      a.scaled - b.scaled,
+      a.scaled - y * (1 << 128),
+      1,
+      b.scaled - y * (1 << 128),
+      -1,
+    )
   }
 }
 
@@ -85,7 +92,7 @@ proof fn two_rows(m: Int, a: U128, b: Int, row: Int, total: Int, product: Int) {
   claim divides(m, product * (1 << 128) - a.value() * b)
 
   unreduced = total * (1 << 128) - a.value() * b
-  combination(m, product * (1 << 128) - a.value() * b, unreduced, 1, product - total, 1 << 128)
+  sum_of_multiples(m, product * (1 << 128) - a.value() * b, unreduced, 1, product - total, 1 << 128)
 }
 
 proof fn scaled_sum(field: Field, a: Residue, b: Residue, sum: Residue) {
