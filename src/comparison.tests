@@ -6,7 +6,7 @@ import ./model { Tree }
 import ./pair { NameClash, easy_prime }
 import ./parser { parse }
 
-fn pair_of(first: Str, second: Str) -> Pair { Pair(parse(first), parse(second)) }
+fn pair_of(first: Str, second: Str) -> Pair { Pair.with_shared_names(parse(first), parse(second)) }
 
 fn summary(verdict: Verdict) -> Str {
   match verdict {
@@ -171,7 +171,7 @@ test "any run of tokens is either refused, or isn't different from itself" (seed
   for _ in 0..30 {
     source = List.filled_by(rng.below(9), _ => tokens[rng.below(tokens.size)]).join("")
     formula = parse(source) catch _ { continue }
-    expect compare(Pair(formula, formula), 1).witnesses.is_empty()
+    expect compare(Pair.with_shared_names(formula, formula), 1).witnesses.is_empty()
   }
 }
 

@@ -82,8 +82,14 @@ fn Lexer.read_token(self) -> (Token, Size) {
     '=' => fail @error("only a name can come before =")
     '0'..='9' => (:number, @number_end())
     '.' if @has_digit_at(next) => (:number, @number_end())
-    else => (:name, @name_end())
+    else => (:name, @name_end() else fail @stray_character())
   }
+}
+
+// Every character that starts no token is refused with this.
+fn Lexer.stray_character(self) -> scan.ParseError {
+  (char, _) = @source.decode_char(@start) else panic("a token starts at a character")
+  @error("unexpected character {char} (U+{Int(char).hex(4).upper_ascii()})")
 }
 
 fn Lexer.skip_space(self, from: Size) -> Size {
@@ -114,18 +120,15 @@ fn Lexer.number_end(self) -> Size {
   if @has_digit_at(exponent) { @source.skip(exponent, digits) } else { at }
 }
 
-fn Lexer.name_end(self) -> Size {
+// Returns none if no name starts here.
+fn Lexer.name_end(self) -> Size? {
   var at = @source.skip(@start, name_bytes)
   while @source.decode_char(at) is some((char, size)) {
-    if size == 1 or not fits_in_name(char, is_first: at == @start) {
-      if at > @start { break }
-      fail @error("unexpected character {char} (U+{Int(char).hex(4).upper_ascii()})")
-    }
-
+    if size == 1 or not fits_in_name(char, is_first: at == @start) { break }
     at = @source.skip(at + size, name_bytes)
   }
 
-  at
+  if at > @start { at } else { none }
 }
 
 // Many alphabets write a vowel or an accent as a mark on the letter before it.

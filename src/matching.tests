@@ -3,7 +3,7 @@ import ./parser { parse }
 import ./sources { sources_of }
 
 fn matches(first: Str, second: Str) -> List<Subject> {
-  match_parts(Pair(parse("{first}; 0"), parse("{second}; 0")))
+  match_parts(Pair.with_shared_names(parse("{first}; 0"), parse("{second}; 0")))
 }
 
 test "a shared name comes before a shared value" {

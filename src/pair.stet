@@ -100,7 +100,9 @@ pub spec fn Trial.is_exact(self, pair: Pair, point: Point) -> Bool {
     and @second.are_exact(@field, pair.second, point.variables)
 }
 
-pub fn Pair.new(take first: Formula, take second: Formula) -> Pair {
+// This may rewrite either formula: one whose own name is a part of the other gains that name as a
+// part too. It then fails if a part of one formula is a variable in the other.
+pub fn Pair.with_shared_names(take first: Formula, take second: Formula) -> Pair {
   // A name that both formulas define is never a part of just one.
   claim if succeeds {
     every name: Text {

@@ -19,7 +19,7 @@ pub data Names { first: List<Text>, second: List<Text>, all: Set<Text> }
 pub fn Sources.pair(self, combination: [Counter] = []) -> Pair {
   (first, second) =
     parallel.both_complete(() => @first.formula(combination), () => @second.formula(combination))
-  Pair(first, second) catch clash {
+  Pair.with_shared_names(first, second) catch clash {
     fail Refusal {
       message: "{clash.name} is a named part in one formula, but a variable in the other",
     }
