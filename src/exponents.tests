@@ -1,17 +1,11 @@
 import random
-import scan
 import ./model
-import ./parser { MissingCounter, parse }
+import ./parser { parse }
 
 fn expect_problem(source: Str, problem: Problem) {
-  _ = parse(source) catch e {
-    (message, lacks_counter) = match e {
-      scan.ParseError(error) => (error.message, false)
-      MissingCounter(missing) => (missing.error.message, true)
-    }
-
-    expect message == problem.message
-    expect lacks_counter == (problem is :not_constant)
+  _ = parse(source) catch mistake {
+    expect mistake.reason == :exponent(problem, [])
+    expect mistake.describe().ends_with(": {problem.message}")
     return
   }
 

@@ -1,6 +1,6 @@
 // Splits a formula's text into tokens. Line breaks are ordinary space, so a formula may fill pages.
-import scan
 import unicode
+import ./mistake { Mistake }
 
 pub type Token =
   | number
@@ -29,7 +29,7 @@ const other_line_breaks = ["\u{85}", "\u{2028}", "\u{2029}"]
 const false_caret: Char = '\u{2c6}'
 
 pub type Lexer {
-  source: Str,
+  pub readonly source: Str,
   pub readonly token: Token = :end,
   pub readonly start: Size = 0,
   end: Size = 0,
@@ -49,10 +49,10 @@ pub fn Lexer.text(self) -> Str { @source[@start..@end] }
 // The current name or label, in one encoding for all the ways to store its accents.
 pub fn Lexer.name(self) -> Text { unicode.nfc(@text()) }
 
-pub fn Lexer.error(self, message: Str) -> scan.ParseError { @error_at(@start, message) }
+pub fn Lexer.error(self, message: Str) -> Mistake { @error_at(@start, message) }
 
-pub fn Lexer.error_at(self, offset: Size, message: Str) -> scan.ParseError {
-  scan.new(@source).error_at(offset, message)
+pub fn Lexer.error_at(self, offset: Size, message: Str) -> Mistake {
+  Mistake(@source, offset, :notation(message))
 }
 
 pub fn Lexer.advance(edit self) {
@@ -87,7 +87,7 @@ fn Lexer.read_token(self) -> (Token, Size) {
 }
 
 // Every character that starts no token is refused with this.
-fn Lexer.stray_character(self) -> scan.ParseError {
+fn Lexer.stray_character(self) -> Mistake {
   (char, _) = @source.decode_char(@start) else panic("a token starts at a character")
   @error("unexpected character {char} (U+{Int(char).hex(4).upper_ascii()})")
 }

@@ -20,12 +20,11 @@ expect tokens("2e+x") == "number 2, name e, plus +, name x"
 expect tokens("x_1 Δt aβ") == "name x_1, name Δt, name aβ"
 expect tokens("# one\n u # two\r\n = v # three") == "label u, name v"
 
-expect tokens("1 +\n x²") fails scan.ParseError {
-  message: "unexpected character ² (U+00B2)",
+expect tokens("1 +\n x²") fails Mistake {
   line: 2,
   column: 3,
-  ..,
+  reason: :notation("unexpected character ² (U+00B2)"),
 }
 
-expect tokens("2\u{304}") fails scan.ParseError { column: 2, .. }  // A mark can't start a name.
-expect tokens("2 = x") fails scan.ParseError { message: "only a name can come before =", .. }
+expect tokens("2\u{304}") fails Mistake { column: 2, .. }  // A mark can't start a name.
+expect tokens("2 = x") fails Mistake { reason: :notation("only a name can come before ="), .. }

@@ -6,7 +6,7 @@ import ./comparison { compare }
 import ./counters { Ranges }
 import ./pair { Pair }
 import ./report { report, sweep_report }
-import ./sources { Refusal, Source, Sources }
+import ./sources { BadSource, Refusal, Source, Sources }
 import ./sweep { sweep }
 import ./tally { ErrorBits, Verdict }
 import ./witness
@@ -111,6 +111,11 @@ fn run(command: Command) -> u8 {
 fn main() -> u8 {
   command = cli.read<Command>("formeq") catch e { return cli.report(e) }
   run(command) catch e {
-    io.report(refusal_code, "formeq: {system.unquoted_line(e.message)}")
+    message = match e {
+      Refusal(refusal) => refusal.message
+      BadSource(bad) => bad.describe()
+    }
+
+    io.report(refusal_code, "formeq: {system.unquoted_line(message)}")
   }
 }

@@ -1,10 +1,10 @@
 // Reads a formula by the shunting-yard method, which keeps waiting operators in a list.
 import big { Integer }
-import scan
 import ./counters { Counter }
 import ./exponents { Calculator, read_integer }
 import ./formula { Formula, max_short_digits }
 import ./lexer { Lexer, Token }
+import ./mistake { Mistake }
 
 table Operator | precedence: Int {
   group        | 0
@@ -38,9 +38,6 @@ type Parser {
   waiting: List<Waiting> = [],
   calculator: Calculator = Calculator(),
 }
-
-// An exponent depends on a variable. Unlike other mistakes, that may be the combination's fault.
-pub data MissingCounter { error: scan.ParseError }
 
 // Each counter is read as its value, in parentheses.
 pub fn parse(source: Str, combination: [Counter] = []) -> Formula {
@@ -240,10 +237,7 @@ fn Parser.emit_power(edit self, caret: Waiting) {
   }
 
   exponent = @calculator.exponent(@formula, caret.operand_start) catch problem {
-    values = if @combination.is_empty() { "" } else { " (at {counters.describe(@combination)})" }
-    error = @lexer.error_at(caret.offset, "{problem.message}{values}")
-    if problem is :not_constant { fail MissingCounter { error } }
-    fail error
+    fail Mistake(@lexer.source, caret.offset, :exponent(problem, @combination))
   }
 
   @formula.truncate(caret.operand_start)

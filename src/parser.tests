@@ -3,10 +3,7 @@ import unicode
 import ./model
 
 fn problem(source: Str, combination: [Counter] = []) -> Text {
-  _ = parse(source, combination) catch scan.ParseError(e) {
-    return "{e.line}:{e.column}: {e.message}"
-  }
-
+  _ = parse(source, combination) catch mistake { return mistake.describe() }
   "none"
 }
 

@@ -1,13 +1,17 @@
 // The two formulas as text. Exponents are worked out as they're parsed, so each combination of the
 // counters' values has a Pair of its own.
 import parallel
-import scan
 import ./counters { Counter }
 import ./formula { Formula }
+import ./mistake { Mistake }
 import ./pair { Pair }
-import ./parser { MissingCounter, parse, variables_and_counters }
+import ./parser { parse, variables_and_counters }
 
-pub data Refusal { message: Text, lacks_counter: Bool = false }
+pub data Refusal { message: Text }
+
+pub data BadSource { name: Text, mistake: Mistake }
+
+pub fn BadSource.describe(self) -> Text { "{@name}:{@mistake.describe()}" }
 
 pub data Source { name: Text, text: Text }
 
@@ -40,15 +44,6 @@ fn Source.formula(self, combination: [Counter]) -> Formula {
   @read_with(body => parse(body, combination))
 }
 
-fn Source.read_with<T>(self, read: fn(Str) -> T fails scan.ParseError | MissingCounter) -> T {
-  read(@text.trim_prefix("\u{feff}")) catch e {
-    fail match e {
-      scan.ParseError(error) => Refusal { message: @describe(error) }
-      MissingCounter(missing) => Refusal { message: @describe(missing.error), lacks_counter: true }
-    }
-  }
-}
-
-fn Source.describe(self, error: scan.ParseError) -> Text {
-  "{@name}:{error.line}:{error.column}: {error.message}"
+fn Source.read_with<T>(self, read: fn(Str) -> T fails Mistake) -> T {
+  read(@text.trim_prefix("\u{feff}")) catch mistake { fail BadSource { name: @name, mistake } }
 }

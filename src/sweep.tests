@@ -3,7 +3,7 @@ import clock { FakeRandom }
 import random
 import ./counters { ranges_of }
 import ./model { Tree, Truth }
-import ./sources { Refusal, sources_of }
+import ./sources { BadSource, sources_of }
 
 fn finding(first: Str, second: Str, ranges: Str) -> (Verdict, Text)? {
   found = sweep(sources_of(first, second), ranges_of(ranges), 128).findings.get(:whole)
@@ -26,12 +26,13 @@ test "a difference outranks an earlier undecided, and undecided keeps its first 
 
 test "the first bad exponent in either formula is refused before any trial"
     with Random = FakeRandom {} {
-  expect finding("x^(1/(4 - n)*12)", "1 + x^(2/n)", "n=1..4") fails Refusal {
-    message: "b:1:6: an exponent has to be a whole number (at n = 3)",
-    lacks_counter: false,
+  _ = finding("x^(1/(4 - n)*12)", "1 + x^(2/n)", "n=1..4") catch BadSource(bad) {
+    expect bad.describe() == "b:1:6: an exponent has to be a whole number (at n = 3)"
+    expect Random.below never called
+    return
   }
 
-  expect Random.below never called
+  panic("the formulas were accepted")
 }
 
 table verdict_for(truth: Truth) -> Verdict {

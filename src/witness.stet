@@ -6,7 +6,7 @@ import ./evaluation { Point }
 import ./field { Modulus, Natural }
 import ./pair { Mismatch, Pair, Subject, mismatch_is_exact }
 import ./primes { is_probable_prime }
-import ./sources { Refusal, Sources }
+import ./sources { BadSource, Sources }
 
 const heading = "Witness modulo the prime "
 
@@ -108,7 +108,9 @@ pub fn read_each(report: Str, sources: Sources, handle: fn(Witness, Pair)) {
     for_each_entry(lines, start, entry => witness.read_counter(entry))
     context = match take latest {
       some(same) if same.combination == witness.combination => same
-      else => Context(sources, witness.combination) catch Refusal { lacks_counter: true, .. } {
+      else => Context(sources, witness.combination) catch BadSource(bad) {
+        // With --for, the report would have had a counter for each variable in an exponent.
+        if bad.mistake.reason is not :exponent(:not_constant, _) { fail bad }
         fail Damage { line: start + 1, problem: :missing_counter }
       }
     }
