@@ -18,11 +18,15 @@ pub type Step =
   | power(exponent: u32)
   | long_power(index: u32)
 
+// The steps have a counter's value in its place, so this is all that's kept of its first use.
+pub data CounterUse { name: Text, earlier_variables: Size }
+
 // The steps leave one value on the stack for each named part, and then the formula's own on top. So
 // a part's index is also the position of its value.
 pub data Formula {
   steps: List<Step> = [],
   variables: List<Text> = [],
+  counters: List<CounterUse> = [],
   parts: List<Text> = [],
   name: Text? = none,             // The formula's own, which isn't a part.
   long_numbers: List<Text> = [],  // In decimal.
@@ -40,6 +44,23 @@ pub fn Formula.share_name_with(edit self, other: Formula) {
   @steps.push(:part(u32(@parts.size)))
   @parts.push(name)
   @name = none
+}
+
+// Lists them together, in order of first use.
+pub fn Formula.variables_and_counters(self) -> List<Text> {
+  var names = List<Text>(), listed_variables = 0
+  for counter in @counters {
+    names.extend(@variables[listed_variables..counter.earlier_variables])
+    names.push(counter.name)
+    listed_variables = counter.earlier_variables
+  }
+
+  names.extend(@variables[listed_variables..])
+  names
+}
+
+pub fn Formula.has_counter(self, name: Str) -> Bool {
+  @counters.any(counter => counter.name == name)
 }
 
 pub fn Formula.part_positions(self) -> Map<Text, Size> {

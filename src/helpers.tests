@@ -11,7 +11,7 @@ import ./witness { Witness, read_each }
 pub fn report_on(sources: Sources, range: Str?) -> Text {
   option = range else return report(sources.pair(), compare(sources.pair(), 1))
   ranges = ranges_of(option)
-  sweep_report(sources, ranges, sources.names(ranges.combination(0)), sweep(sources, ranges, 1))
+  sweep_report(sources.pair(ranges.combination(0)), ranges, sweep(sources, ranges, 1))
 }
 
 pub fn read_all(report: Str, sources: Sources) -> List<Witness> {

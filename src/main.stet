@@ -69,13 +69,9 @@ fn read_ranges(options: CompareOptions) -> Ranges {
 
 fn run_sweep(sources: Sources, options: CompareOptions) -> u8 {
   ranges = read_ranges(options)
-  names = sources.names(ranges.combination(0))
-  if ranges.items.first_where(range => not names.all.has(range.name)) is some(range) {
-    fail Refusal { message: "the counter {range.name} is in neither formula" }
-  }
-
+  sources.check_counters(ranges.combination(0))
   summary = sweep(sources, ranges, options.bits)
-  print(sweep_report(sources, ranges, names, summary))
+  print(sweep_report(sources.pair(ranges.combination(0)), ranges, summary))
   exit_code(summary.verdict(:whole))
 }
 

@@ -2,7 +2,7 @@
 import big { Integer }
 import ./counters { Counter }
 import ./exponents { Calculator, read_integer }
-import ./formula { Formula, max_short_digits }
+import ./formula { CounterUse, Formula, max_short_digits }
 import ./lexer { Lexer, Token }
 import ./mistake { Mistake }
 
@@ -44,13 +44,6 @@ pub fn parse(source: Str, combination: [Counter] = []) -> Formula {
   var parser = Parser { lexer: Lexer(source), combination }
   parser.read_definitions()
   parser.formula
-}
-
-// Lists the variables in order of first use. Unlike a Formula's own list, this has the counters.
-pub fn variables_and_counters(source: Str, combination: [Counter]) -> List<Text> {
-  var parser = Parser { lexer: Lexer(source), combination }
-  parser.read_definitions()
-  parser.names.keys().filter(name => parser.names[name] is not :part(_))
 }
 
 // The text is a series of definitions. The last is the formula itself, and needs no name.
@@ -145,7 +138,10 @@ fn Parser.read_operand(edit self) {
 fn Parser.read_name(edit self) {
   name = @lexer.name()
   meaning = @names.get_or_insert_by(name, () => match counter_value(@combination, name) {
-    some(value) => :counter(value)
+    some(value) => {
+      @formula.counters.push(CounterUse { name, earlier_variables: @formula.variables.size })
+      :counter(value)
+    }
     none => :variable(u32(@formula.variables.size))
   })
 

@@ -68,7 +68,10 @@ test "a counter is its value in parentheses, wherever it stands" (seed: u64) {
   tree = model.random_tree(edit rng, 3).source()
   source = "k = y*(y + 1)/2; u = y^2 - -y^3 + x^-y; {tree} / u^k + 12345678901^y"
   for value in [0, 1, -2, 999_999_999, -1_000_000_000, 999_999_999_999_999_999] {
-    expect parse(source, [Counter { name: "y", value }]) == parse(source.replace("y", "({value})"))
+    expect parse(source, [Counter { name: "y", value }]) == Formula {
+      ..parse(source.replace("y", "({value})")),
+      counters: [CounterUse { name: "y", earlier_variables: 0 }],
+    }
   }
 }
 
@@ -87,7 +90,8 @@ test "a refused exponent comes with the counters' values, and other mistakes don
 
 test "counters are listed among the variables, even if they're only in an exponent" {
   at = ["m", "n", "absent"].map(name => Counter { name, value: 2 })
-  expect variables_and_counters("u = x^n; m = y", at) == ["x", "n", "y"]
+  expect parse("u = x^n; m = y", at).variables_and_counters() == ["x", "n", "y"]
+  expect parse("n*m*x*n*y*absent", at).variables_and_counters() == ["n", "m", "x", "y", "absent"]
 }
 
 fn characters(property: Str) -> List<Char> {

@@ -4,14 +4,13 @@ import ./comparison { Check, Comparison }
 import ./counters { Ranges }
 import ./formula { Formula }
 import ./pair { Pair, Subject }
-import ./sources { Names, Sources }
 import ./sweep { Sweep }
 import ./tally { Verdict, max_discards_in_a_row }
 
 pub fn report(pair: Pair, comparison: Comparison) -> Text {
   var text = summary(comparison.whole())
-  text.add(lone_variables("first", pair.variables, pair.second.variables))
-  text.add(lone_variables("second", pair.variables, pair.first.variables))
+  text.add(lone_variables("first", pair, pair.first, pair.second))
+  text.add(lone_variables("second", pair, pair.second, pair.first))
 
   checks = comparison.parts()
   subjects = checks.map(check => check.subject)
@@ -20,11 +19,11 @@ pub fn report(pair: Pair, comparison: Comparison) -> Text {
   text
 }
 
-pub fn sweep_report(sources: Sources, ranges: Ranges, names: Names, sweep: Sweep) -> Text {
-  pair = sources.pair(ranges.combination(0))  // Any would do, since it only names the parts.
+// The pair may be from any combination, since only its names are used.
+pub fn sweep_report(pair: Pair, ranges: Ranges, sweep: Sweep) -> Text {
   var text = sweep_summary(ranges, sweep)
-  text.add(lone_variables("first", names.all, names.second))
-  text.add(lone_variables("second", names.all, names.first))
+  text.add(lone_variables("first", pair, pair.first, pair.second))
+  text.add(lone_variables("second", pair, pair.second, pair.first))
   text.add(parts(pair, sweep.parts, index => {
     subject = sweep.parts[index]
     part_verdict(sweep.verdict(subject), first_at(sweep, subject))
@@ -85,12 +84,19 @@ fn amount(bound: Amount) -> Text {
   if bound == huge { "too large" } else { "{bound}" }
 }
 
-// Lists the variables that the other formula lacks, since they're often misspelled ones.
-fn lone_variables(side: Str, all: Set<Text>, other: [Text]) -> Text {
-  if other.size == all.size { return "" }
+// Lists the variables and counters that the other formula lacks, since they're often misspelled.
+fn lone_variables(side: Str, pair: Pair, formula: Formula, other: Formula) -> Text {
+  // It usually lacks none, and this shows that without looking each variable up.
+  if other.variables.size == pair.variables.size
+      and formula.counters.all(counter => other.has_counter(counter.name)) {
+    return ""
+  }
 
-  names = all.difference(Set.of(other)).keys().join(", ")
-  "Variables only in the {side} formula: {names}\n"
+  var known = Set.of(other.variables)
+  for counter in other.counters { known.add(counter.name) }
+  var names = formula.variables_and_counters()
+  names.retain(name => not known.has(name))
+  "Variables only in the {side} formula: {names.join(", ")}\n"
 }
 
 // `verdict_at` words the verdict on the subject that has an index.

@@ -5,7 +5,7 @@ import ./counters { Counter }
 import ./formula { Formula }
 import ./mistake { Mistake }
 import ./pair { Pair }
-import ./parser { parse, variables_and_counters }
+import ./parser { parse }
 
 pub data Refusal { message: Text }
 
@@ -17,12 +17,8 @@ pub data Source { name: Text, text: Text }
 
 pub data Sources { first: Source, second: Source }
 
-// The variables of each formula and of both together, including the counters.
-pub data Names { first: List<Text>, second: List<Text>, all: Set<Text> }
-
 pub fn Sources.pair(self, combination: [Counter] = []) -> Pair {
-  (first, second) =
-    parallel.both_complete(() => @first.formula(combination), () => @second.formula(combination))
+  (first, second) = @formulas(combination)
   Pair.with_shared_names(first, second) catch clash {
     fail Refusal {
       message: "{clash.name} is a named part in one formula, but a variable in the other",
@@ -30,20 +26,22 @@ pub fn Sources.pair(self, combination: [Counter] = []) -> Pair {
   }
 }
 
-// These are the same at every combination.
-pub fn Sources.names(self, combination: [Counter]) -> Names {
-  (first, second) = (@first.names(combination), @second.names(combination))
-  Names { first, second, all: Set.of(first + second) }
+// Fails unless each counter is in one of the formulas. They're the same at every combination.
+pub fn Sources.check_counters(self, combination: [Counter]) {
+  (first, second) = @formulas(combination)
+  for counter in combination {
+    if not first.has_counter(counter.name) and not second.has_counter(counter.name) {
+      fail Refusal { message: "the counter {counter.name} is in neither formula" }
+    }
+  }
 }
 
-fn Source.names(self, combination: [Counter]) -> List<Text> {
-  @read_with(body => variables_and_counters(body, combination))
+fn Sources.formulas(self, combination: [Counter]) -> (Formula, Formula) {
+  parallel.both_complete(() => @first.formula(combination), () => @second.formula(combination))
 }
 
 fn Source.formula(self, combination: [Counter]) -> Formula {
-  @read_with(body => parse(body, combination))
-}
-
-fn Source.read_with<T>(self, read: fn(Str) -> T fails Mistake) -> T {
-  read(@text.trim_prefix("\u{feff}")) catch mistake { fail BadSource { name: @name, mistake } }
+  parse(@text.trim_prefix("\u{feff}"), combination) catch mistake {
+    fail BadSource { name: @name, mistake }
+  }
 }
