@@ -147,8 +147,6 @@ pub fn Check.verdict(self) -> Verdict { @tally.verdict() else panic("compare set
 
 pub fn Comparison.whole(self) -> read Check { @checks[0] }
 
-pub fn Comparison.parts(self) -> [Check] { @checks[1..] }
-
 fn Comparison.is_settled(self) -> Bool { @checks.all(check => check.tally.verdict() is not none) }
 
 fn plan(pair: Pair, parts: [Subject], wanted_bits: ErrorBits) -> Comparison {

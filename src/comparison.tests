@@ -142,12 +142,12 @@ test "the witnesses of named parts reproduce, and each part's verdict is right" 
   // Generated random numbers favor roots and poles, which can hide a difference but not invent one.
   unlucky = compare(pair, 1)
   expect unlucky.witnesses.all(witness => witness.reproduces(pair))
-  for index, check in unlucky.parts() {
+  for index, check in unlucky.checks[1..] {
     expect check.verdict() is not :different or truths[index] == "different"
   }
 
   with Random = FakeRandom { seed: rng.next() } {
-    expect compare(pair, 1).parts().map(check => summary(check.verdict())) == truths
+    expect compare(pair, 1).checks[1..].map(check => summary(check.verdict())) == truths
   }
 }
 

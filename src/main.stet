@@ -2,12 +2,10 @@
 import cli
 import io
 import system
-import ./comparison { compare }
 import ./counters { Ranges }
-import ./pair { Pair }
-import ./report { report, sweep_report }
+import ./report { report }
+import ./results { compare_sources }
 import ./sources { BadSource, Refusal, Source, Sources }
-import ./sweep { sweep }
 import ./tally { ErrorBits, Verdict }
 import ./witness
 
@@ -45,17 +43,8 @@ fn read_sources(first: cli.File, second: cli.File) -> Sources {
   }
 }
 
-// The text is freed once it's parsed.
-fn read_pair(first: cli.File, second: cli.File) -> Pair { read_sources(first, second).pair() }
-
 fn print(text: Str) {
   io.with_stdout(add => add(text)) catch e { fail Refusal { message: "output was lost: {e}" } }
-}
-
-fn run_compare(pair: Pair, options: CompareOptions) -> u8 {
-  comparison = compare(pair, options.bits)
-  print(report(pair, comparison))
-  exit_code(comparison.whole().verdict())
 }
 
 fn read_ranges(options: CompareOptions) -> Ranges {
@@ -67,12 +56,10 @@ fn read_ranges(options: CompareOptions) -> Ranges {
   ranges
 }
 
-fn run_sweep(sources: Sources, options: CompareOptions) -> u8 {
-  ranges = read_ranges(options)
-  sources.check_counters(ranges.combination(0))
-  summary = sweep(sources, ranges, options.bits)
-  print(sweep_report(sources.pair(ranges.combination(0)), ranges, summary))
-  exit_code(summary.verdict(:whole))
+fn run_compare(take sources: Sources, options: CompareOptions) -> u8 {
+  results = compare_sources(sources, read_ranges(options), options.bits)
+  print(report(results))
+  exit_code(results.whole().verdict)
 }
 
 fn run_replay(sources: Sources, file: cli.File) -> u8 {
@@ -97,9 +84,7 @@ fn run_replay(sources: Sources, file: cli.File) -> u8 {
 
 fn run(command: Command) -> u8 {
   match command {
-    :compare(first, second, options) if options.ranges.is_empty() =>
-      run_compare(read_pair(first, second), options)
-    :compare(first, second, options) => run_sweep(read_sources(first, second), options)
+    :compare(first, second, options) => run_compare(read_sources(first, second), options)
     :replay(first, second, file) => run_replay(read_sources(first, second), file)
   }
 }

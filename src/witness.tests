@@ -1,10 +1,11 @@
 import random
 import server/scenarios { CommandResult, run_command }
-import ./comparison { compare }
+import ./counters { Ranges }
 import ./helpers { read_all, report_on }
 import ./main { easy_heading, replay_of, reproduced, with_formulas }
 import ./model
 import ./report { report }
+import ./results { compare_sources }
 import ./sources { sources_of }
 
 test "a witness can be checked by hand" with scenarios {
@@ -149,9 +150,8 @@ test "a report's witnesses read back as they were" (seed: u64) {
   var rng = random.new(seed)
   trees = List.filled_by(4, _ => model.random_tree(edit rng, 2).source())
   texts = sources_of("formula = {trees[0]}; {trees[1]}", "formula = {trees[2]}; {trees[3]}")
-  pair = texts.pair()
-  comparison = compare(pair, 128)
-  expect read_all(report(pair, comparison), texts) == comparison.witnesses
+  results = compare_sources(texts, Ranges(), 128)
+  expect read_all(report(results), texts) == results.witnesses
 }
 
 test "a mismatch between parts with different names reads back" {
