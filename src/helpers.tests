@@ -3,8 +3,9 @@ import big { Nat }
 import ./counters { Ranges, ranges_of }
 import ./report { report }
 import ./results { compare_sources }
+import ./saved_report { read_each }
 import ./sources { Sources }
-import ./witness { Witness, read_each }
+import ./witness { Witness }
 
 // The report that the command prints, with --for if there's a range.
 pub fn report_on(sources: Sources, range: Str?) -> Text {

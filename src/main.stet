@@ -5,9 +5,9 @@ import system
 import ./counters { Ranges }
 import ./report { report }
 import ./results { compare_sources }
+import ./saved_report
 import ./sources { BadSource, Refusal, Source, Sources }
 import ./tally { ErrorBits, Verdict }
-import ./witness
 
 // Compares two algebraic formulas at random points, modulo random 127-bit primes.
 type Command =
@@ -65,9 +65,9 @@ fn run_compare(take sources: Sources, options: CompareOptions) -> u8 {
 fn run_replay(sources: Sources, file: cli.File) -> u8 {
   text = read_text(file)
   var results = List<Bool>()
-  witness.read_each(text, sources, (found, pair) => {
-    results.push(found.reproduces(pair))
-  }) catch witness.Damage(damage) {
+  saved_report.read_each(text, sources, (witness, pair) => {
+    results.push(witness.reproduces(pair))
+  }) catch saved_report.Damage(damage) {
     fail Refusal { message: "{file.text()}:{damage.line}: {damage.problem.message}" }
   }
 

@@ -1,17 +1,13 @@
 // A point where the formulas, or some of their named parts, are defined and differ.
-import unicode
-import ./counters { Combination, Counter }
+import ./counters { Combination }
 import ./divisibility { is_prime }
 import ./evaluation { Point }
-import ./field { Modulus, Natural }
 import ./pair { Mismatch, Pair, Subject, mismatch_is_exact }
-import ./primes { is_probable_prime }
-import ./sources { BadSource, Sources }
 
-const heading = "Witness modulo the prime "
+pub const heading = "Witness modulo the prime "
 
 // Any line of a report that has this is a result, and has to be checked.
-const result_sign = " != "
+pub const result_sign = " != "
 
 // A witness is about the formulas as they're parsed at its combination.
 pub data Witness { combination: Combination = [], point: Point, mismatches: List<Mismatch> }
@@ -49,177 +45,4 @@ fn label(pair: Pair, subject: Subject) -> Text {
     :whole => "formula"
     :parts(first, second) => "part {pair.parts_label(first, second)}"
   }
-}
-
-pub table Problem   | message: Str {
-  bad_prime         | "expected a 127-bit prime"
-  bad_number        | "expected a number that's at least 0 and below the prime"
-  bad_counter       | "expected a whole number of up to 18 digits"
-  bad_line          | "expected a variable's value or a mismatch"
-  unknown_part      | "the formulas don't both have this part"
-  repeated_variable | "this variable already has a value"
-  missing_variable  | "this witness lacks one of the formulas' variables"
-  missing_counter   | "this witness lacks a counter that an exponent needs"
-  no_mismatch       | "this witness has no mismatch"
-  stray_result      | "this result isn't in a witness, so check the heading and the indentation above it"
-  missing_result    | "this difference has no witness with a result for it"
-}
-
-pub data Damage { line: Int, problem: Problem }
-
-// The formulas at one combination, and where their parts are.
-type Context {
-  combination: Combination,
-  pair: Pair,
-  first_parts: Map<Text, Size>,
-  second_parts: Map<Text, Size>,
-}
-
-fn Context.new(sources: Sources, take combination: Combination) -> Context {
-  pair = sources.pair(combination)
-  (first_parts, second_parts) = (pair.first.part_positions(), pair.second.part_positions())
-  Context { combination, pair, first_parts, second_parts }
-}
-
-// Finds the pair of parts that's written as `u`, or as `u and v`.
-fn Context.find_parts(self, names: Str) -> Subject? {
-  (first, second) = names.cut_text(" and ")
-  :parts(try @first_parts.get(first), try @second_parts.get(second else first))
-}
-
-// Reads back the witnesses that `describe` wrote in a report, and hands each over with the formulas
-// at its own combination. It fails if a result is outside them, or if the report names a difference
-// that they have no result for. Other text is passed over.
-pub fn read_each(report: Str, sources: Sources, handle: fn(Witness, Pair)) {
-  lines = report.lines()
-  var latest: Context? = none
-  var witnessed = Set<Subject>(), is_in_witness = false
-  for start, line in lines {
-    is_in_witness = line.starts_with(heading) or (is_in_witness and line.starts_with("  "))
-    if not is_in_witness and line.contains(result_sign) {
-      fail Damage { line: start + 1, problem: :stray_result }
-    }
-
-    digits = line.strip_prefix(heading) else continue
-    prime = read_prime(digits) else fail Damage { line: start + 1, problem: :bad_prime }
-
-    // The counters are read first, since the formulas can't be parsed without them.
-    var witness = Witness { point: Point { prime, variables: Map() }, mismatches: [] }
-    for_each_entry(lines, start, entry => witness.read_counter(entry))
-    context = match take latest {
-      some(same) if same.combination == witness.combination => same
-      else => Context(sources, witness.combination) catch BadSource(bad) {
-        // With --for, the report would have had a counter for each variable in an exponent.
-        if bad.mistake.reason is not :exponent(:not_constant, _) { fail bad }
-        fail Damage { line: start + 1, problem: :missing_counter }
-      }
-    }
-
-    for_each_entry(lines, start, entry => witness.read_entry(unicode.nfc(entry), context))
-    if witness.omission(context.pair) is some(problem) { fail Damage { line: start + 1, problem } }
-    for mismatch in witness.mismatches { witnessed.add(mismatch.subject) }
-    handle(witness, context.pair)
-    latest = context
-  }
-
-  check_differences(lines, witnessed, latest)
-}
-
-// Every difference that a line names has to be among those that were witnessed. The line may have
-// lost or gained some space. There's a context unless the report has no witness.
-fn check_differences(lines: [Str], witnessed: Set<Subject>, context: Context?) {
-  var is_in_list = false
-  for index, line in lines {
-    text = unicode.trim(line.trim_prefix("\u{feff}"))
-    is_in_list = text == "Named parts:" or (is_in_list and line.starts_with(" "))
-
-    is_missing = if text.starts_with("Different.") or text.starts_with("Different, first at ") {
-      not witnessed.has(:whole)
-    } else if called_different(text) is some(label) {
-      match context?.find_parts(unicode.nfc(label)) {
-        some(subject) => not witnessed.has(subject)
-        none => is_in_list  // Elsewhere it's other text, such as a list of variables.
-      }
-    } else {
-      false
-    }
-
-    if is_missing { fail Damage { line: index + 1, problem: :missing_result } }
-  }
-}
-
-// Returns the label from a line such as `u and v: different, first at n = 2`.
-fn called_different(text: Str) -> Str? {
-  (label, rest) = text.cut_text(": different")
-  more_words = (try rest).trim_start().get(0) is some(byte) and byte.is_letter()
-  if more_words { none } else { label }
-}
-
-// A witness's entries are the indented lines below its heading.
-fn for_each_entry(lines: [Str], heading_index: Size, read: fn(Str) fails Problem) {
-  for index in heading_index + 1..lines.size {
-    entry = lines[index].strip_prefix("  ") else break
-    read(entry) catch problem { fail Damage { line: index + 1, problem } }
-  }
-}
-
-fn read_prime(digits: Str) -> Modulus? {
-  prime = try Modulus.of(i128.parse(digits) catch _ { return none })
-  if is_probable_prime(prime) { prime } else { none }
-}
-
-// Returns a counter's name and digits. The entry `for = 5` is for a variable that's named `for`.
-fn cut_counter(entry: Str) -> (Str, Str)? {
-  (name, digits) = (try entry.strip_prefix("for ")).cut_text(" = ")
-  (name, try digits)
-}
-
-fn Witness.read_counter(edit self, entry: Str) {
-  (written_name, digits) = cut_counter(entry) else return
-  name = unicode.nfc(written_name)
-  if @has_value_for(name) { fail Problem.repeated_variable }
-  value = counters.read_value(digits) else fail Problem.bad_counter
-  @combination.push(Counter { name, value })
-}
-
-fn Witness.has_value_for(self, name: Str) -> Bool {
-  @point.variables.has(name) or @combination.any(counter => counter.name == name)
-}
-
-// Reads any entry but a counter's.
-fn Witness.read_entry(edit self, entry: Str, context: Context) {
-  if entry.contains(result_sign) { return @read_result(entry, context) }
-  if cut_counter(entry) is not none { return }
-
-  (name, some(digits)) = entry.cut_text(" = ") else fail Problem.bad_line
-  if @has_value_for(name) { fail Problem.repeated_variable }
-  @point.variables[name] = read_number(digits, @point.prime)
-}
-
-fn Witness.read_result(edit self, entry: Str, context: Context) {
-  (subject, some(values)) = entry.cut_text(": ") else fail Problem.bad_line
-  (first, some(second)) = values.cut_text(result_sign) else fail Problem.bad_line
-  @mismatches.push(Mismatch {
-    subject: read_label(subject, context),
-    first: read_number(first, @point.prime),
-    second: read_number(second, @point.prime),
-  })
-}
-
-fn read_number(digits: Str, prime: Modulus) -> Natural {
-  number = i128.parse(digits) catch _ { fail Problem.bad_number }
-  if not 0 <= number < prime { fail Problem.bad_number }
-  number
-}
-
-fn read_label(text: Str, context: Context) -> Subject {
-  if text == "formula" { return :whole }
-
-  names = text.strip_prefix("part ") else fail Problem.bad_line
-  context.find_parts(names) else fail Problem.unknown_part
-}
-
-fn Witness.omission(self, pair: Pair) -> Problem? {
-  if pair.variables.any(name => not @point.variables.has(name)) { return :missing_variable }
-  if @mismatches.is_empty() { :no_mismatch } else { none }
 }
