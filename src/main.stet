@@ -68,10 +68,8 @@ fn run_replay(sources: Sources, file: cli.File) -> u8 {
   saved_report.read_each(text, sources, (witness, pair) => {
     results.push(witness.reproduces(pair))
   }) catch saved_report.Damage(damage) {
-    fail Refusal { message: "{file.text()}:{damage.line}: {damage.problem.message}" }
+    fail Refusal { message: damage.describe(file.text()) }
   }
-
-  if results.is_empty() { fail Refusal { message: "{file.text()} has no witness" } }
 
   for index, reproduces in results {
     print(

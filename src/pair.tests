@@ -1,6 +1,7 @@
 import clock { FakeRandom }
 import random
 import ./helpers { read_all, report_on }
+import ./saved_report { Damage }
 import ./sources { sources_of }
 
 // Returns the names that a file defines, the last of which is its formula's, and its text.
@@ -39,7 +40,11 @@ test "a name that both files define is compared, as if a `;` and that name ended
   )
 
   with Random = FakeRandom { seed } { expect text == report_on(spelled_out, range) }
-  expect read_all(text, texts).all(witness => witness.reproduces(texts.pair(witness.combination)))
+  if text.contains("Witness") {
+    expect read_all(text, texts).all(witness => witness.reproduces(texts.pair(witness.combination)))
+  } else {
+    expect read_all(text, texts) fails Damage { line: none, problem: :no_witness }
+  }
 }
 
 fn spell_out(source: Str, names: [Text], other_names: [Text]) -> Text {

@@ -20,104 +20,84 @@ pub table Problem   | message: Str {
   no_mismatch       | "this witness has no mismatch"
   stray_result      | "this result isn't in a witness, so check the heading and the indentation above it"
   missing_result    | "this difference has no witness with a result for it"
+  no_witness        | "has no witness"
 }
 
-pub data Damage { line: Int, problem: Problem }
+// There's no line if the fault is in the report as a whole.
+pub data Damage { line: Int?, problem: Problem }
 
-// The formulas at one combination, and where their parts are.
-type Context {
-  combination: Combination,
-  pair: Pair,
-  first_parts: Map<Text, Size>,
-  second_parts: Map<Text, Size>,
+pub fn Damage.describe(self, file_name: Str) -> Text {
+  line = @line else return "{file_name} {@problem.message}"
+  "{file_name}:{line}: {@problem.message}"
 }
 
-fn Context.new(sources: Sources, take combination: Combination) -> Context {
-  pair = sources.pair(combination)
-  (first_parts, second_parts) = (pair.first.part_positions(), pair.second.part_positions())
-  Context { combination, pair, first_parts, second_parts }
-}
-
-// Finds the pair of parts that's written as `u`, or as `u and v`.
-fn Context.find_parts(self, names: Str) -> Subject? {
-  (first, second) = names.cut_text(" and ")
-  :parts(try @first_parts.get(first), try @second_parts.get(second else first))
-}
-
-// Reads back the witnesses that `describe` wrote in a report, and hands each over with the formulas
-// at its own combination. It fails if a result is outside them, or if the report names a difference
-// that they have no result for. Other text is passed over.
+// Hands over each witness in a report, with the formulas at its own combination. Other text is
+// passed over. A report may still be refused after some of its witnesses have been handed over.
 pub fn read_each(report: Str, sources: Sources, handle: fn(Witness, Pair)) {
   lines = report.lines()
-  var latest: Context? = none
-  var witnessed = Set<Subject>(), is_in_witness = false
-  for start, line in lines {
-    is_in_witness = line.starts_with(heading) or (is_in_witness and line.starts_with("  "))
-    if not is_in_witness and line.contains(result_sign) {
-      fail Damage { line: start + 1, problem: :stray_result }
-    }
-
-    digits = line.strip_prefix(heading) else continue
-    prime = read_prime(digits) else fail Damage { line: start + 1, problem: :bad_prime }
-
-    // The counters are read first, since the formulas can't be parsed without them.
-    var witness = Witness { point: Point { prime, variables: Map() }, mismatches: [] }
-    for_each_entry(lines, start, entry => read_counter(edit witness, entry))
-    context = match take latest {
-      some(same) if same.combination == witness.combination => same
-      else => Context(sources, witness.combination) catch BadSource(bad) {
-        // With --for, the report would have had a counter for each variable in an exponent.
-        if bad.mistake.reason is not :exponent(:not_constant, _) { fail bad }
-        fail Damage { line: start + 1, problem: :missing_counter }
-      }
-    }
-
-    for_each_entry(lines, start, entry => read_entry(edit witness, unicode.nfc(entry), context))
-    if omission(witness, context.pair) is some(problem) { fail Damage { line: start + 1, problem } }
+  var latest: Context? = none, witnessed = Set<Subject>()
+  for_each_block(lines, block => {
+    (witness, context) = read_witness(block, sources, latest.take())
     for mismatch in witness.mismatches { witnessed.add(mismatch.subject) }
     handle(witness, context.pair)
     latest = context
-  }
+  })
 
   check_differences(lines, witnessed, latest)
+  if witnessed.is_empty() { fail Damage { line: none, problem: :no_witness } }
 }
 
-// Every difference that a line names has to be among those that were witnessed. The line may have
-// lost or gained some space. There's a context unless the report has no witness.
-fn check_differences(lines: [Str], witnessed: Set<Subject>, context: Context?) {
-  var is_in_list = false
-  for index, line in lines {
-    text = unicode.trim(line.trim_prefix("\u{feff}"))
-    is_in_list = text == "Named parts:" or (is_in_list and line.starts_with(" "))
+// The text of one witness, which is a heading and the indented lines right below it.
+type Block { heading_line: Int, prime_digits: Str, entries: List<Str> = [] }
 
-    is_missing = if text.starts_with("Different.") or text.starts_with("Different, first at ") {
-      not witnessed.has(:whole)
-    } else if called_different(text) is some(label) {
-      match context?.find_parts(unicode.nfc(label)) {
-        some(subject) => not witnessed.has(subject)
-        none => is_in_list  // Elsewhere it's other text, such as a list of variables.
-      }
-    } else {
-      false
+// Fails at a result that's outside the blocks, since nothing would check it.
+fn for_each_block<E>(lines: [Str], read: fn(Block) fails E) {
+  var index = 0
+  while index < lines.size {
+    if block_at(lines, index) is some(block) {
+      read(block)
+      index += block.entries.size
+    } else if lines[index].contains(result_sign) {
+      fail Damage { line: index + 1, problem: :stray_result }
     }
 
-    if is_missing { fail Damage { line: index + 1, problem: :missing_result } }
+    index += 1
   }
 }
 
-// Returns the label from a line such as `u and v: different, first at n = 2`.
-fn called_different(text: Str) -> Str? {
-  (label, rest) = text.cut_text(": different")
-  more_words = (try rest).trim_start().get(0) is some(byte) and byte.is_letter()
-  if more_words { none } else { label }
+fn block_at(lines: [Str], index: Size) -> Block? {
+  var block = Block {
+    heading_line: index + 1,
+    prime_digits: try lines[index].strip_prefix(heading),
+  }
+
+  for line in lines[index + 1..] { block.entries.push(line.strip_prefix("  ") else break) }
+  block
 }
 
-// A witness's entries are the indented lines below its heading.
-fn for_each_entry(lines: [Str], heading_index: Size, read: fn(Str) fails Problem) {
-  for index in heading_index + 1..lines.size {
-    entry = lines[index].strip_prefix("  ") else break
-    read(entry) catch problem { fail Damage { line: index + 1, problem } }
+fn Block.for_each_entry(self, read: fn(Str) fails Problem) {
+  for index, entry in @entries {
+    read(entry) catch problem { fail Damage { line: @heading_line + 1 + index, problem } }
   }
+}
+
+fn Block.damage(self, problem: Problem) -> Damage { Damage { line: @heading_line, problem } }
+
+fn read_witness(block: Block, sources: Sources, take latest: Context?) -> (Witness, Context) {
+  prime = read_prime(block.prime_digits) else fail block.damage(:bad_prime)
+  var witness = Witness { point: Point { prime, variables: Map() }, mismatches: [] }
+
+  // The counters are read first, since the formulas can't be parsed without them.
+  block.for_each_entry(entry => read_counter(edit witness, entry))
+  context = context_at(witness.combination, sources, latest) catch BadSource(bad) {
+    // `compare` only accepts a variable in an exponent if it's a counter, and then lists it.
+    if bad.mistake.reason is :exponent(:not_constant, _) { fail block.damage(:missing_counter) }
+    fail bad
+  }
+
+  block.for_each_entry(entry => read_entry(edit witness, unicode.nfc(entry), context))
+  if omission(witness, context.pair) is some(problem) { fail block.damage(problem) }
+  (witness, context)
 }
 
 fn read_prime(digits: Str) -> Modulus? {
@@ -179,4 +159,57 @@ fn read_label(text: Str, context: Context) -> Subject {
 fn omission(witness: Witness, pair: Pair) -> Problem? {
   if pair.variables.any(name => not witness.point.variables.has(name)) { return :missing_variable }
   if witness.mismatches.is_empty() { :no_mismatch } else { none }
+}
+
+// Every difference that a line names has to be among those that were witnessed. The line may have
+// lost or gained some space. There's a context unless the report has no witness.
+fn check_differences(lines: [Str], witnessed: Set<Subject>, context: Context?) {
+  var is_in_list = false
+  for index, line in lines {
+    text = unicode.trim(line.trim_prefix("\u{feff}"))
+    is_in_list = text == "Named parts:" or (is_in_list and line.starts_with(" "))
+
+    is_missing = if text.starts_with("Different.") or text.starts_with("Different, first at ") {
+      not witnessed.has(:whole)
+    } else if called_different(text) is some(label) {
+      match context?.find_parts(unicode.nfc(label)) {
+        some(subject) => not witnessed.has(subject)
+        none => is_in_list  // Elsewhere it's other text, such as a list of variables.
+      }
+    } else {
+      false
+    }
+
+    if is_missing { fail Damage { line: index + 1, problem: :missing_result } }
+  }
+}
+
+// Returns the label from a line such as `u and v: different, first at n = 2`.
+fn called_different(text: Str) -> Str? {
+  (label, rest) = text.cut_text(": different")
+  more_words = (try rest).trim_start().get(0) is some(byte) and byte.is_letter()
+  if more_words { none } else { label }
+}
+
+// The formulas at one combination, and where their parts are.
+type Context {
+  combination: Combination,
+  pair: Pair,
+  first_parts: Map<Text, Size>,
+  second_parts: Map<Text, Size>,
+}
+
+// Witnesses in a row often have the same combination, and then the formulas aren't parsed again.
+fn context_at(combination: Combination, sources: Sources, take latest: Context?) -> Context {
+  if take latest is some(same) and same.combination == combination { return same }
+
+  pair = sources.pair(combination)
+  (first_parts, second_parts) = (pair.first.part_positions(), pair.second.part_positions())
+  Context { combination, pair, first_parts, second_parts }
+}
+
+// Finds the pair of parts that's written as `u`, or as `u and v`.
+fn Context.find_parts(self, names: Str) -> Subject? {
+  (first, second) = names.cut_text(" and ")
+  :parts(try @first_parts.get(first), try @second_parts.get(second else first))
 }

@@ -11,7 +11,11 @@ test "a report's witnesses read back as they were" (seed: u64) {
   trees = List.filled_by(4, _ => model.random_tree(edit rng, 2).source())
   texts = sources_of("formula = {trees[0]}; {trees[1]}", "formula = {trees[2]}; {trees[3]}")
   results = compare_sources(texts, Ranges(), 128)
-  expect read_all(report(results), texts) == results.witnesses
+  if results.witnesses.is_empty() {
+    expect read_all(report(results), texts) fails Damage { line: none, problem: :no_witness }
+  } else {
+    expect read_all(report(results), texts) == results.witnesses
+  }
 }
 
 test "a mismatch between parts with different names reads back" {
@@ -155,13 +159,16 @@ test "a damaged report is refused, or else has every result read and one for eac
       if not kept.ends_with(" = 1") and result_start(line) is some(start) { wanted.push(start) }
     }
 
-    // The formulas are sound, so a refusal has to be of one of the report's lines.
+    // The formulas are sound, so a refusal has to be of one of the report's lines, unless it has no
+    // witness left.
     witnesses = read_all(text, texts) catch Damage(damage) {
-      expect 1 <= damage.line <= text.lines().size
+      match damage.line {
+        some(line) => expect 1 <= line <= text.lines().size
+        none => expect not text.lines().any(line => line.starts_with(heading))
+      }
+
       continue
     }
-
-    if witnesses.is_empty() { continue }  // The command refuses this too.
 
     read_back = witnesses.map(witness => witness.describe(texts.pair(witness.combination))).join("")
     expect read_back.count(" != ") == text.count(" != ")
