@@ -14,6 +14,7 @@ import ./meaning {
 import ./polynomial { Polynomial, Ratio }
 import ./primes
 import ./tally { Outcome }
+import ./wording { between_names }
 
 part proofs/pair
 
@@ -130,7 +131,7 @@ fn check_names(formula: Formula, variables: Set<Text>) {
 
 pub fn Pair.parts_label(self, first: Size, second: Size) -> Text {
   (first_name, second_name) = (@first.parts[first], @second.parts[second])
-  if first_name == second_name { first_name } else { "{first_name} and {second_name}" }
+  if first_name == second_name { first_name } else { "{first_name}{between_names}{second_name}" }
 }
 
 // The easy point with index 0 gives the variables the values 2, 3, 4 and so on. Each later one

@@ -5,6 +5,7 @@ import ./formula { Formula }
 import ./pair { Pair }
 import ./results { Conclusion, Evidence, Results }
 import ./tally { max_discards_in_a_row }
+import ./wording { after_label, capitalized, indent }
 
 pub fn report(results: Results) -> Text {
   pair = results.pair
@@ -19,9 +20,9 @@ pub fn report(results: Results) -> Text {
 // This is how a part's line words a conclusion.
 fn phrase(conclusion: Conclusion) -> Text {
   at = conclusion.first_at
-  place = if at.is_empty() { "" } else { ", first at {counters.describe(at)}" }
+  place = if at.is_empty() { "" } else { "{wording.first_at}{counters.describe(at)}" }
   match conclusion.verdict {
-    :different => "different{place}"
+    :different => "{wording.different}{place}"
     :probably_equal(bits) => "probably equal (chance of error at most 2^-{bits})"
     :undefined => "undecided{place} (divides by zero)"
     :too_large => "undecided{place} (too large)"
@@ -42,8 +43,6 @@ fn headline(whole: Conclusion, evidence: Evidence) -> Text {
     :different | :undefined | :too_large => "{capitalized(phrase(whole))}."
   }
 }
-
-fn capitalized(text: Str) -> Text { text[..1].upper_ascii() + text[1..] }
 
 fn statistics(evidence: Evidence) -> Text {
   match evidence {
@@ -83,13 +82,13 @@ fn lone_variables(side: Str, pair: Pair, formula: Formula, other: Formula) -> Te
 fn named_parts(pair: Pair, conclusions: [Conclusion]) -> Text {
   if pair.first.parts.is_empty() and pair.second.parts.is_empty() { return "" }
 
-  var text = "\nNamed parts:\n"
+  var text = "\n{wording.parts_heading}\n"
   var checked_first = Set<Size>(), checked_second = Set<Size>()
   for conclusion in conclusions {
     if conclusion.subject is :parts(first, second) {
       checked_first.add(first)
       checked_second.add(second)
-      text.add("  {pair.parts_label(first, second)}: {phrase(conclusion)}\n")
+      text.add("{indent}{pair.parts_label(first, second)}{after_label}{phrase(conclusion)}\n")
     }
   }
 
@@ -101,7 +100,9 @@ fn named_parts(pair: Pair, conclusions: [Conclusion]) -> Text {
 fn lone_parts(side: Str, formula: Formula, checked: Set<Size>) -> Text {
   var text = ""
   for position, name in formula.parts {
-    if not checked.has(position) { text.add("  {name}: only in the {side} formula\n") }
+    if not checked.has(position) {
+      text.add("{indent}{name}{after_label}only in the {side} formula\n")
+    }
   }
 
   text

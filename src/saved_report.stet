@@ -6,7 +6,8 @@ import ./field { Modulus, Natural }
 import ./pair { Mismatch, Pair, Subject }
 import ./primes { is_probable_prime }
 import ./sources { BadSource, Sources }
-import ./witness { Witness, heading, result_sign }
+import ./witness { Witness }
+import ./wording { after_label, capitalized, different, result_sign, value_sign }
 
 pub table Problem   | message: Str {
   bad_prime         | "expected a 127-bit prime"
@@ -68,10 +69,13 @@ fn for_each_block<E>(lines: [Str], read: fn(Block) fails E) {
 fn block_at(lines: [Str], index: Size) -> Block? {
   var block = Block {
     heading_line: index + 1,
-    prime_digits: try lines[index].strip_prefix(heading),
+    prime_digits: try lines[index].strip_prefix(wording.witness_heading),
   }
 
-  for line in lines[index + 1..] { block.entries.push(line.strip_prefix("  ") else break) }
+  for line in lines[index + 1..] {
+    block.entries.push(line.strip_prefix(wording.indent) else break)
+  }
+
   block
 }
 
@@ -107,7 +111,7 @@ fn read_prime(digits: Str) -> Modulus? {
 
 // Returns a counter's name and digits. The entry `for = 5` is for a variable that's named `for`.
 fn cut_counter(entry: Str) -> (Str, Str)? {
-  (name, digits) = (try entry.strip_prefix("for ")).cut_text(" = ")
+  (name, digits) = (try entry.strip_prefix(wording.counter_prefix)).cut_text(value_sign)
   (name, try digits)
 }
 
@@ -128,13 +132,13 @@ fn read_entry(edit witness: Witness, entry: Str, context: Context) {
   if entry.contains(result_sign) { return read_result(edit witness, entry, context) }
   if cut_counter(entry) is not none { return }
 
-  (name, some(digits)) = entry.cut_text(" = ") else fail Problem.bad_line
+  (name, some(digits)) = entry.cut_text(value_sign) else fail Problem.bad_line
   if has_value_for(witness, name) { fail Problem.repeated_variable }
   witness.point.variables[name] = read_number(digits, witness.point.prime)
 }
 
 fn read_result(edit witness: Witness, entry: Str, context: Context) {
-  (subject, some(values)) = entry.cut_text(": ") else fail Problem.bad_line
+  (subject, some(values)) = entry.cut_text(after_label) else fail Problem.bad_line
   (first, some(second)) = values.cut_text(result_sign) else fail Problem.bad_line
   witness.mismatches.push(Mismatch {
     subject: read_label(subject, context),
@@ -150,9 +154,9 @@ fn read_number(digits: Str, prime: Modulus) -> Natural {
 }
 
 fn read_label(text: Str, context: Context) -> Subject {
-  if text == "formula" { return :whole }
+  if text == wording.whole_label { return :whole }
 
-  names = text.strip_prefix("part ") else fail Problem.bad_line
+  names = text.strip_prefix(wording.part_prefix) else fail Problem.bad_line
   context.find_parts(names) else fail Problem.unknown_part
 }
 
@@ -161,15 +165,23 @@ fn omission(witness: Witness, pair: Pair) -> Problem? {
   if witness.mismatches.is_empty() { :no_mismatch } else { none }
 }
 
+// A line that calls the formulas different starts with one of these.
+const different_headlines: List<Text> = [
+  "{capitalized(different)}.",
+  "{capitalized(different)}{wording.first_at}",
+]
+
+const different_part: Text = "{after_label}{different}"
+
 // Every difference that a line names has to be among those that were witnessed. The line may have
 // lost or gained some space. There's a context unless the report has no witness.
 fn check_differences(lines: [Str], witnessed: Set<Subject>, context: Context?) {
   var is_in_list = false
   for index, line in lines {
     text = unicode.trim(line.trim_prefix("\u{feff}"))
-    is_in_list = text == "Named parts:" or (is_in_list and line.starts_with(" "))
+    is_in_list = text == wording.parts_heading or (is_in_list and line.starts_with(" "))
 
-    is_missing = if text.starts_with("Different.") or text.starts_with("Different, first at ") {
+    is_missing = if different_headlines.any(start => text.starts_with(start)) {
       not witnessed.has(:whole)
     } else if called_different(text) is some(label) {
       match context?.find_parts(unicode.nfc(label)) {
@@ -186,7 +198,7 @@ fn check_differences(lines: [Str], witnessed: Set<Subject>, context: Context?) {
 
 // Returns the label from a line such as `u and v: different, first at n = 2`.
 fn called_different(text: Str) -> Str? {
-  (label, rest) = text.cut_text(": different")
+  (label, rest) = text.cut_text(different_part)
   more_words = (try rest).trim_start().get(0) is some(byte) and byte.is_letter()
   if more_words { none } else { label }
 }
@@ -210,6 +222,6 @@ fn context_at(combination: Combination, sources: Sources, take latest: Context?)
 
 // Finds the pair of parts that's written as `u`, or as `u and v`.
 fn Context.find_parts(self, names: Str) -> Subject? {
-  (first, second) = names.cut_text(" and ")
+  (first, second) = names.cut_text(wording.between_names)
   :parts(try @first_parts.get(first), try @second_parts.get(second else first))
 }

@@ -6,6 +6,9 @@ import ./report { report }
 import ./results { compare_sources }
 import ./sources { sources_of }
 
+// The wording is spelled out here, since reports that were saved earlier have to replay.
+const heading = "Witness modulo the prime "
+
 test "a report's witnesses read back as they were" (seed: u64) {
   var rng = random.new(seed)
   trees = List.filled_by(4, _ => model.random_tree(edit rng, 2).source())

@@ -3,11 +3,7 @@ import ./counters { Combination }
 import ./divisibility { is_prime }
 import ./evaluation { Point }
 import ./pair { Mismatch, Pair, Subject, mismatch_is_exact }
-
-pub const heading = "Witness modulo the prime "
-
-// Any line of a report that has this is a result, and has to be checked.
-pub const result_sign = " != "
+import ./wording { after_label, counter_prefix, indent, result_sign, value_sign }
 
 // A witness is about the formulas as they're parsed at its combination.
 pub data Witness { combination: Combination = [], point: Point, mismatches: List<Mismatch> }
@@ -29,12 +25,17 @@ pub fn Witness.reproduces(self, pair: Pair) -> Bool {
   true
 }
 
+// saved_report.stet reads this back.
 pub fn Witness.describe(self, pair: Pair) -> Text {
-  var text = "{heading}{@point.prime}\n"
-  for counter in @combination { text.add("  for {counter.name} = {counter.value}\n") }
-  for name, value in @point.variables { text.add("  {name} = {value}\n") }
+  var text = "{wording.witness_heading}{@point.prime}\n"
+  for counter in @combination {
+    text.add("{indent}{counter_prefix}{counter.name}{value_sign}{counter.value}\n")
+  }
+
+  for name, value in @point.variables { text.add("{indent}{name}{value_sign}{value}\n") }
   for mismatch in @mismatches {
-    text.add("  {label(pair, mismatch.subject)}: {mismatch.first} != {mismatch.second}\n")
+    (subject, first, second) = (label(pair, mismatch.subject), mismatch.first, mismatch.second)
+    text.add("{indent}{subject}{after_label}{first}{result_sign}{second}\n")
   }
 
   text
@@ -42,7 +43,7 @@ pub fn Witness.describe(self, pair: Pair) -> Text {
 
 fn label(pair: Pair, subject: Subject) -> Text {
   match subject {
-    :whole => "formula"
-    :parts(first, second) => "part {pair.parts_label(first, second)}"
+    :whole => wording.whole_label
+    :parts(first, second) => "{wording.part_prefix}{pair.parts_label(first, second)}"
   }
 }
