@@ -10,87 +10,12 @@ import ./pair {
 import ./tally { ErrorBits, Outcome, Tally, Verdict }
 import ./witness { Witness }
 
+part proofs/comparison
+
 pub data Check { subject: Subject, tally: Tally }
 
 // The first check is of the whole formulas. All of the checks share each trial.
 pub data Comparison { checks: List<Check>, witnesses: List<Witness> = [] }
-
-pub spec fn Comparison.has_each_witness(self) -> Bool {
-  every check in @checks {
-    if check.tally.has_mismatch {
-      any witness in @witnesses { is_about(witness.mismatches, check.subject) }
-    }
-  }
-}
-
-pub spec fn is_about(mismatches: [Mismatch], subject: Subject) -> Bool {
-  any mismatch in mismatches { mismatch.subject == subject }
-}
-
-pub spec fn Comparison.has_true_witnesses(self, pair: Pair) -> Bool {
-  every witness in @witnesses {
-    if is_prime(witness.point.prime) { witness.is_true(pair) }
-  }
-}
-
-spec fn shows_difference(pair: Pair, subject: Subject, index: Size) -> Bool {
-  is_prime(easy_prime) and pair.exact_outcome(subject, pair.easy_point(index)) is :mismatched
-}
-
-// Each difference that's shown by one of the first `count` easy points has been found.
-pub spec fn has_easy_differences(checks: [Check], pair: Pair, count: Size) -> Bool {
-  every check in checks {
-    every index in 0..count {
-      if shows_difference(pair, check.subject, index) { check.tally.has_mismatch }
-    }
-  }
-}
-
-// If an easy point shows one of the witness's differences, the witness is at that easy point or an
-// earlier one. So a true witness is at the first that shows it.
-pub spec fn prefers_easy_points(witness: Witness, pair: Pair) -> Bool {
-  every mismatch in witness.mismatches {
-    every index in 0..10 {
-      if shows_difference(pair, mismatch.subject, index) {
-        any earlier in 0..=index { identical(witness.point, pair.easy_point(earlier)) }
-      }
-    }
-  }
-}
-
-pub spec fn Comparison.has_easy_witnesses(self, pair: Pair) -> Bool {
-  has_easy_differences(@checks, pair, 10)
-    and every witness in @witnesses { prefers_easy_points(witness, pair) }
-}
-
-// A composite modulus may show anything, which the bound on a trial allows for.
-spec fn may_show(pair: Pair, subject: Subject, point: Point?, outcome: Outcome) -> Bool {
-  point is some(drawn)
-    and (pair.exact_outcome(subject, drawn) == outcome or not is_prime(drawn.prime))
-}
-
-spec fn times_shown(pair: Pair, subject: Subject, outcome: Outcome) -> Int {
-  Pair.random_point.calls.count(call => may_show(pair, subject, call.result, outcome))
-}
-
-pub spec fn has_earned_counts(checks: [Check], pair: Pair) -> Bool {
-  every check in checks {
-    check.tally.agreed <= times_shown(pair, check.subject, :agreed)
-      and check.tally.discarded <= times_shown(pair, check.subject, :discarded)
-  }
-}
-
-// The first check is of the formulas, and each has the wanted target and its own subject's bounds.
-pub spec fn Comparison.is_planned(self, pair: Pair, wanted_bits: ErrorBits) -> Bool {
-  @checks.size > 0 and @checks[0].subject is :whole and every check in @checks {
-    check.tally.wanted_bits == wanted_bits
-      and check.tally.extent.bounds(pair.difference(check.subject))
-  }
-}
-
-pub spec fn Comparison.has_subjects(self, parts: [Subject]) -> Bool {
-  @checks.size == parts.size + 1 and every i, subject in parts { @checks[i + 1].subject == subject }
-}
 
 pub fn compare(pair: Pair, wanted_bits: ErrorBits) -> Comparison {
   claim result.is_planned(pair, wanted_bits)
@@ -152,7 +77,7 @@ fn Comparison.is_settled(self) -> Bool { @checks.all(check => check.tally.verdic
 fn plan(pair: Pair, parts: [Subject], wanted_bits: ErrorBits) -> Comparison {
   claim result.is_planned(pair, wanted_bits) and result.has_subjects(parts)
   claim result.witnesses.is_empty() and result.has_each_witness()
-  claim every check in result.checks { check.tally.agreed == 0 and check.tally.discarded == 0 }
+  claim result.has_no_trials()
 
   (first, second) =
     parallel.both_complete(() => bounds.measure(pair.first), () => bounds.measure(pair.second))
@@ -169,19 +94,6 @@ fn plan(pair: Pair, parts: [Subject], wanted_bits: ErrorBits) -> Comparison {
   Comparison { checks }
 }
 
-// No trial has counted, so a check only has a verdict if it has a mismatch.
-spec fn Comparison.has_no_trials(self) -> Bool {
-  every check in @checks { check.tally.agreed == 0 and check.tally.discarded == 0 }
-}
-
-spec fn Comparison.keeps_plan(self, earlier: Comparison) -> Bool {
-  @checks.size == earlier.checks.size and every i, check in @checks {
-    check.subject == earlier.checks[i].subject
-      and check.tally.extent == earlier.checks[i].tally.extent
-      and check.tally.wanted_bits == earlier.checks[i].tally.wanted_bits
-  }
-}
-
 fn Comparison.try_easy_points(edit self, pair: Pair) {
   proved require @has_no_trials() and @has_each_witness() and @witnesses.is_empty()
   claim @has_no_trials() and @keeps_plan(old self)
@@ -194,19 +106,6 @@ fn Comparison.try_easy_points(edit self, pair: Pair) {
     if @is_settled() { break }
     @try_easy_point(pair, pair.easy_point(index))
   }
-}
-
-// Any new witness is at this point, and is about checks that hadn't differed before.
-spec fn Comparison.adds_witness_at(self, earlier: Comparison, point: Point) -> Bool {
-  every witness in @witnesses {
-    any kept in earlier.witnesses { identical(kept, witness) }
-      or (identical(witness.point, point)
-        and every mismatch in witness.mismatches { is_open(earlier.checks, mismatch.subject) })
-  }
-}
-
-spec fn is_open(checks: [Check], subject: Subject) -> Bool {
-  any check in checks { check.subject == subject and not check.tally.has_mismatch }
 }
 
 // Only a mismatch counts here. A formula can be written to agree or to divide by zero at a point
@@ -242,25 +141,6 @@ fn Comparison.try_easy_point(edit self, pair: Pair, take point: Point) {
   if not mismatches.is_empty() { @witnesses.push(Witness { point, mismatches }) }
 }
 
-// One trial keeps a check's target, and adds at most one agreement or discard.
-spec fn Check.follows(self, earlier: Check, pair: Pair, point: Point) -> Bool {
-  @subject == earlier.subject
-    and @tally.extent == earlier.tally.extent
-    and @tally.wanted_bits == earlier.tally.wanted_bits
-    and @tally.agreed <= earlier.tally.agreed + Int(may_show(pair, @subject, point, :agreed))
-    and @tally.discarded
-      <= earlier.tally.discarded + Int(may_show(pair, @subject, point, :discarded))
-}
-
-// An open check counts the trial's true outcome, so it never passes over a mismatch and tries
-// again.
-spec fn Check.has_counted(self, earlier: Check, pair: Pair, point: Point) -> Bool {
-  if earlier.tally.verdict() is not none { return self == earlier }
-  if is_prime(point.prime) {
-    @tally.has_counted(pair.exact_outcome(@subject, point), earlier.tally)
-  }
-}
-
 fn Comparison.run_trial(edit self, pair: Pair, take point: Point) {
   claim if (old self).has_each_witness() { @has_each_witness() }
   claim if (old self).has_true_witnesses(pair) { @has_true_witnesses(pair) }
@@ -278,7 +158,9 @@ fn Comparison.run_trial(edit self, pair: Pair, take point: Point) {
         or is_about(mismatches, @checks[i].subject)
     }
 
-    invariant every mismatch in mismatches { is_open(old @checks, mismatch.subject) }
+    invariant every mismatch in mismatches {
+      has_check_without_mismatch(old @checks, mismatch.subject)
+    }
 
     if check.tally.verdict() is not none { continue }
     outcome = trial.outcome(check.subject)

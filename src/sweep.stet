@@ -13,6 +13,8 @@ import ./sources { Sources }
 import ./tally { ErrorBits, Verdict }
 import ./witness { Witness }
 
+part proofs/sweep
+
 // A subject's most serious verdict, and the first combination that had one as serious.
 pub data Finding { verdict: Verdict, combination: Combination }
 
@@ -25,56 +27,6 @@ pub data Sweep {
   findings: Map<Subject, Finding> = Map(),  // What's probably equal throughout has none.
   counts: Counts = Counts {},
   witnesses: List<Witness> = [],
-}
-
-spec fn Sweep.calls_equal(self, subject: Subject) -> Bool {
-  (subject is :whole or @parts.has(subject)) and @verdict(subject) is :probably_equal(_)
-}
-
-spec fn passes(checks: [Check], subject: Subject, wanted_bits: ErrorBits) -> Bool {
-  any check in checks {
-    check.subject == subject
-      and check.tally.verdict() is some(:probably_equal(bits))
-      and bits >= wanted_bits
-  }
-}
-
-spec fn has_passed(subject: Subject, combination: Combination, wanted_bits: ErrorBits) -> Bool {
-  any compare_at(combination: compared) returned comparison {
-    compared == combination and passes(comparison.checks, subject, wanted_bits)
-  }
-}
-
-spec fn Sweep.has_real_findings(self, ranges: Ranges) -> Bool {
-  every subject, finding in @findings {
-    ranges.has(finding.combination) and any compare_at(combination: compared) returned comparison {
-      compared == finding.combination and gives(comparison.checks, subject, finding.verdict)
-    }
-  }
-}
-
-spec fn gives(checks: [Check], subject: Subject, verdict: Verdict) -> Bool {
-  any check in checks {
-    check.subject == subject and check.tally.verdict() == verdict
-  }
-}
-
-spec fn Sweep.has_each_witness(self) -> Bool {
-  every subject, finding in @findings {
-    if finding.verdict is :different {
-      any witness in @witnesses {
-        witness.combination == finding.combination and is_about(witness.mismatches, subject)
-      }
-    }
-  }
-}
-
-spec fn is_right_at_its_combination(witness: Witness) -> Bool {
-  any Sources.pair(_, parsed_at) returned pair {
-    parsed_at == witness.combination
-      and (not is_prime(witness.point.prime) or witness.is_true(pair))
-      and prefers_easy_points(witness, pair)
-  }
 }
 
 pub fn sweep(sources: Sources, ranges: Ranges, wanted_bits: ErrorBits) -> Sweep {
@@ -90,7 +42,7 @@ pub fn sweep(sources: Sources, ranges: Ranges, wanted_bits: ErrorBits) -> Sweep 
   }
 
   // Any other verdict is the one that was reached at the combination that it names.
-  claim if succeeds { result.has_real_findings(ranges) }
+  claim if succeeds { result.findings_match_comparisons(ranges) }
 
   // Each difference has a witness at the combination that it names. Every witness is true of the
   // formulas as they're parsed at its own combination, and so it reproduces. If an easy point
@@ -151,11 +103,6 @@ fn compare_at(
   compare_parts(sources.pair(combination), parts, wanted_bits)
 }
 
-spec fn is_part_of(witness: Witness, found: Witness) -> Bool {
-  identical(witness.point, found.point)
-    and every mismatch in witness.mismatches { found.mismatches.has(mismatch) }
-}
-
 fn Sweep.record(edit self, combination: Combination, comparison: Comparison) {
   claim @wanted_bits == old @wanted_bits and @parts == old @parts
   claim @follows(old self, combination, comparison.checks) and @covers(comparison.checks)
@@ -163,7 +110,7 @@ fn Sweep.record(edit self, combination: Combination, comparison: Comparison) {
   claim every witness in @witnesses {
     any earlier in old @witnesses { identical(earlier, witness) }
       or (witness.combination == combination
-        and any found in comparison.witnesses { is_part_of(witness, found) })
+        and any found in comparison.witnesses { is_trimmed_from(witness, found) })
   }
 
   // The witnesses go first, while the findings still say what has differed before.
@@ -175,7 +122,8 @@ fn Sweep.record(edit self, combination: Combination, comparison: Comparison) {
 // Keeps just the mismatches of subjects that haven't differed before.
 fn Sweep.new_witnesses(self, combination: Combination, witnesses: [Witness]) -> List<Witness> {
   claim every witness in result {
-    witness.combination == combination and any found in witnesses { is_part_of(witness, found) }
+    witness.combination == combination
+      and any found in witnesses { is_trimmed_from(witness, found) }
   }
 
   claim every found in witnesses {
@@ -194,25 +142,6 @@ fn Sweep.new_witnesses(self, combination: Combination, witnesses: [Witness]) -> 
   }
 
   kept
-}
-
-// A finding is only ever replaced by a more serious one, which is one of the checks' verdicts.
-spec fn Sweep.follows(self, earlier: Sweep, combination: Combination, checks: [Check]) -> Bool {
-  every subject: Subject {
-    @findings.get(subject) == earlier.findings.get(subject)
-      or (@findings.get(subject) is some(finding)
-        and finding.combination == combination
-        and seriousness(finding.verdict) > seriousness(earlier.verdict(subject))
-        and gives(checks, subject, finding.verdict))
-  }
-}
-
-// No check's verdict is more serious than its subject's finding.
-spec fn Sweep.covers(self, checks: [Check]) -> Bool {
-  every check in checks {
-    check.tally.verdict() is some(verdict)
-      and seriousness(verdict) <= seriousness(@verdict(check.subject))
-  }
 }
 
 fn Sweep.record_findings(edit self, combination: Combination, checks: [Check]) {
