@@ -5,7 +5,7 @@ import ./divisibility { is_prime }
 import ./evaluation { Point }
 import ./matching { match_parts }
 import ./pair {
-  Mismatch, Pair, Subject, easy_point_count, easy_prime, mismatch_is_exact, outcome_is_exact,
+  Mismatch, Pair, Subject, Trial, easy_point_count, easy_prime, mismatch_is_exact, outcome_is_exact,
 }
 import ./tally { ErrorBits, Outcome, Tally, Verdict }
 import ./witness { Witness }
@@ -122,23 +122,7 @@ fn Comparison.try_easy_point(edit self, pair: Pair, take point: Point) {
     }
   }
 
-  trial = pair.trial(point)
-  var mismatches = List<Mismatch>()
-  for at, edit check in @checks {
-    invariant every i in at..@checks.size { @checks[i] == (old @checks)[i] }
-
-    if check.tally.has_mismatch { continue }
-    proof if is_prime(point.prime) {
-      outcome_is_exact(trial, pair, point, check.subject, trial.outcome(check.subject))
-    }
-
-    mismatch = trial.mismatch(check.subject) else continue
-    proof if is_prime(point.prime) { mismatch_is_exact(trial, pair, point, mismatch, mismatch) }
-    check.tally.record(:mismatched)
-    mismatches.push(mismatch)
-  }
-
-  if not mismatches.is_empty() { @witnesses.push(Witness { point, mismatches }) }
+  @record_mismatches(pair, pair.trial(point), point)
 }
 
 fn Comparison.run_trial(edit self, pair: Pair, take point: Point) {
@@ -148,14 +132,40 @@ fn Comparison.run_trial(edit self, pair: Pair, take point: Point) {
   claim every i, check in @checks { check.follows((old @checks)[i], pair, point) }
   claim every i, check in @checks { check.has_counted((old @checks)[i], pair, point) }
 
+  spec drawn = point
   trial = pair.trial(point)
+  @record_mismatches(pair, trial, point)
+
+  // Each check that's still open has agreed, or divided by zero.
+  spec before = @checks
+  for at, edit check in @checks {
+    invariant every i in at..@checks.size { @checks[i] == before[i] }
+    invariant every i in 0..at {
+      @checks[i].tally.has_mismatch == before[i].tally.has_mismatch
+    }
+
+    if check.tally.verdict() is not none { continue }
+    outcome = trial.outcome(check.subject)
+    proof if is_prime(drawn.prime) { outcome_is_exact(trial, pair, drawn, check.subject, outcome) }
+    check.tally.record(outcome)
+  }
+}
+
+// Settles each open check whose sides differ in this trial, and gives them one witness to share.
+fn Comparison.record_mismatches(edit self, pair: Pair, trial: Trial, take point: Point) {
+  proved require if is_prime(point.prime) { trial.is_exact(pair, point) }
+  claim @keeps_plan(old self) and @adds_witness_at(old self, point)
+  claim if (old self).has_each_witness() { @has_each_witness() }
+  claim if (old self).has_true_witnesses(pair) { @has_true_witnesses(pair) }
+  claim every i, check in @checks {
+    check.has_counted_only_mismatch((old @checks)[i], pair, trial, point)
+  }
+
   var mismatches = List<Mismatch>()
   for at, edit check in @checks {
     invariant every i in at..@checks.size { @checks[i] == (old @checks)[i] }
     invariant every i in 0..at {
-      @checks[i] == (old @checks)[i]
-        or not @checks[i].tally.has_mismatch
-        or is_about(mismatches, @checks[i].subject)
+      @checks[i] == (old @checks)[i] or is_about(mismatches, @checks[i].subject)
     }
 
     invariant every mismatch in mismatches {
@@ -163,13 +173,14 @@ fn Comparison.run_trial(edit self, pair: Pair, take point: Point) {
     }
 
     if check.tally.verdict() is not none { continue }
-    outcome = trial.outcome(check.subject)
-    proof if is_prime(point.prime) { outcome_is_exact(trial, pair, point, check.subject, outcome) }
-    check.tally.record(outcome)
-    if trial.mismatch(check.subject) is some(mismatch) {
-      proof if is_prime(point.prime) { mismatch_is_exact(trial, pair, point, mismatch, mismatch) }
-      mismatches.push(mismatch)
+    proof if is_prime(point.prime) {
+      outcome_is_exact(trial, pair, point, check.subject, trial.outcome(check.subject))
     }
+
+    mismatch = trial.mismatch(check.subject) else continue
+    proof if is_prime(point.prime) { mismatch_is_exact(trial, pair, point, mismatch, mismatch) }
+    check.tally.record(:mismatched)
+    mismatches.push(mismatch)
   }
 
   if not mismatches.is_empty() { @witnesses.push(Witness { point, mismatches }) }

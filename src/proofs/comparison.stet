@@ -132,3 +132,22 @@ spec fn Check.has_counted(self, earlier: Check, pair: Pair, point: Point) -> Boo
     @tally.has_counted(pair.exact_outcome(@subject, point), earlier.tally)
   }
 }
+
+// An open check counts the trial if it's a mismatch, which is then its true outcome. Any other
+// check is left as it was.
+spec fn Check.has_counted_only_mismatch(
+  self,
+  earlier: Check,
+  pair: Pair,
+  trial: Trial,
+  point: Point,
+) -> Bool {
+  if earlier.tally.verdict() is not none { return self == earlier }
+  outcome = trial.outcome(@subject)
+  (outcome == pair.exact_outcome(@subject, point) or not is_prime(point.prime))
+    and if outcome is :mismatched {
+      @tally.has_counted(outcome, earlier.tally)
+    } else {
+      self == earlier
+    }
+}
