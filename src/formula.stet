@@ -47,15 +47,10 @@ pub fn Formula.share_name_with(edit self, other: Formula) {
 }
 
 // Lists them together, in order of first use.
-pub fn Formula.variables_and_counters(self) -> List<Text> {
-  var names = List<Text>(), listed_variables = 0
-  for counter in @counters {
-    names.extend(@variables[listed_variables..counter.earlier_variables])
-    names.push(counter.name)
-    listed_variables = counter.earlier_variables
-  }
-
-  names.extend(@variables[listed_variables..])
+pub fn Formula.variables_and_counters(self) -> List<Str> {
+  var names = List<Str>()
+  for name in @variables { names.push(name) }
+  for counter in reverse @counters { names.insert(counter.earlier_variables, counter.name) }
   names
 }
 

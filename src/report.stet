@@ -71,10 +71,8 @@ fn lone_variables(side: Str, pair: Pair, formula: Formula, other: Formula) -> Te
     return ""
   }
 
-  var known = Set.of(other.variables)
-  for counter in other.counters { known.add(counter.name) }
-  var names = formula.variables_and_counters()
-  names.retain(name => not known.has(name))
+  known = Set.of(other.variables_and_counters())
+  names = formula.variables_and_counters().filter(name => not known.has(name))
   "Variables only in the {side} formula: {names.join(", ")}\n"
 }
 

@@ -49,7 +49,7 @@ pub fn read_each(report: Str, sources: Sources, handle: fn(Witness, Pair)) {
 }
 
 // The text of one witness, which is a heading and the indented lines right below it.
-type Block { heading_line: Int, prime_digits: Str, entries: List<Str> = [] }
+type Block { heading_line: Int, prime_digits: Str, entries: [Str] }
 
 // Fails at a result that's outside the blocks, since nothing would check it.
 fn for_each_block<E>(lines: [Str], read: fn(Block) fails E) {
@@ -67,21 +67,17 @@ fn for_each_block<E>(lines: [Str], read: fn(Block) fails E) {
 }
 
 fn block_at(lines: [Str], index: Size) -> Block? {
-  var block = Block {
-    heading_line: index + 1,
-    prime_digits: try lines[index].strip_prefix(wording.witness_heading),
-  }
-
-  for line in lines[index + 1..] {
-    block.entries.push(line.strip_prefix(wording.indent) else break)
-  }
-
-  block
+  prime_digits = try lines[index].strip_prefix(wording.witness_heading)
+  below = lines[index + 1..]
+  count = below.find_where(line => not line.starts_with(wording.indent)) else below.size
+  Block { heading_line: index + 1, prime_digits, entries: below[..count] }
 }
 
 fn Block.for_each_entry(self, read: fn(Str) fails Problem) {
   for index, entry in @entries {
-    read(entry) catch problem { fail Damage { line: @heading_line + 1 + index, problem } }
+    read(entry.trim_prefix(wording.indent)) catch problem {
+      fail Damage { line: @heading_line + 1 + index, problem }
+    }
   }
 }
 
