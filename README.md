@@ -175,11 +175,11 @@ Three kinds of slip are accepted without a word, so watch for them:
 
 ## What's proved, and what's tested
 
-- **"Different" is proved right,** provided that the modulus is prime. Equal formulas are never
-  called different, and every difference has a true witness.
-- **The chance of error is only partly proved.** It's proved that the bounds are true, and that
-  "probably equal" comes only after enough trials have agreed. The step from there to a probability
-  is argued by hand.
+- **The verdict "different" is proved right** of the formulas as they were read, provided that the
+  modulus is prime. Equal formulas never get it, and every difference has a true witness.
+- **The chance of error is only partly proved.** It's proved that the bounds are true, unless
+  they're "too large", and that "probably equal" comes only after enough trials have agreed. The
+  step from there to a probability is argued by hand.
 - **Reading and printing are only tested.** That covers reading the formulas, the options and a
   saved report, as well as choosing which parts to pair, the report's wording and the exit codes.
 
